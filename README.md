@@ -1,0 +1,3 @@
+# cornrace
+
+Races breadth-first, Dijkstra and A* searches through a corn maze. So far it only reads the maze.

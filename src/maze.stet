@@ -1,0 +1,98 @@
+// The field that the cows race through, and the text that describes one.
+
+// Rows and columns count from 0 at the top left. A Square may lie outside the maze.
+pub data Square { row: Int, column: Int }
+
+// Returns a name as in a spreadsheet, such as C4.
+pub fn Square.name(self) -> Text { "{column_name(@column)}{@row + 1}" }
+
+pub fn column_name(column: Int) -> Text {
+  require column >= 0
+
+  letter = Char(u8('A' + column % 26))
+  if column < 26 { "{letter}" } else { "{column_name(column / 26 - 1)}{letter}" }
+}
+
+pub type MudCost = Int where 2 <= it <= 9
+pub type Ground = path | mud(MudCost) | corn
+
+// What it costs to step onto this ground. Corn takes a bite as well.
+pub fn Ground.cost(self) -> Int {
+  match self {
+    :path | :corn => 1
+    :mud(cost) => cost
+  }
+}
+
+pub type Maze { rows: List<List<Ground>>, pub readonly start: Square, pub readonly goal: Square }
+
+pub fn Maze.height(self) -> Int { @rows.size }
+pub fn Maze.width(self) -> Int { @rows[0].size }
+
+// Returns none for a square outside the maze.
+pub fn Maze.ground(self, square: Square) -> Ground? {
+  row = try @rows.get(square.row)
+  row.get(square.column)
+}
+
+// Lines and columns count from 1, as in an editor.
+pub type Mistake =
+  | unknown_symbol(line: Int, column: Int)
+  | uneven_row(line: Int, width: Int, expected: Int)
+  | second_start(line: Int)
+  | second_goal(line: Int)
+  | no_start
+  | no_goal
+
+pub fn Mistake.message(self) -> Text {
+  match self {
+    :unknown_symbol(line, column) =>
+      "line {line}, column {column}: expected S, G, #, ., ~ or 1 to 9"
+    :uneven_row(line, width, expected) => "line {line}: this row has {width.with_noun("square", "squares")}, but the first has {expected}"
+    :second_start(line) => "line {line}: there's already a start (S)"
+    :second_goal(line) => "line {line}: there's already a goal (G)"
+    :no_start => "the maze has no start (S)"
+    :no_goal => "the maze has no goal (G)"
+  }
+}
+
+fn ground_of(symbol: u8) -> Ground? {
+  match symbol {
+    '.' | '1' | 'S' | 'G' => :path
+    '~' => :mud(5)
+    '2'..='9' => :mud(symbol - '0')
+    '#' => :corn
+    else => none
+  }
+}
+
+const byte_order_mark: [u8] = [0xEF, 0xBB, 0xBF]
+
+// Reads one row from each line that isn't blank.
+pub fn parse(text: [u8]) -> Maze {
+  var rows = List<List<Ground>>(), line_number = 0
+  var start: Square? = none, goal: Square? = none
+  for line in (text.strip_prefix(byte_order_mark) else text).split('\n') {
+    line_number += 1
+    var row = List<Ground>()
+    for column, symbol in line.trim_end() {
+      row.push(ground_of(symbol) else fail Mistake.unknown_symbol(line_number, column + 1))
+      if symbol == 'S' {
+        if start is not none { fail Mistake.second_start(line_number) }
+        start = Square { row: rows.size, column }
+      } else if symbol == 'G' {
+        if goal is not none { fail Mistake.second_goal(line_number) }
+        goal = Square { row: rows.size, column }
+      }
+    }
+
+    if row.is_empty() { continue }
+    if rows.first() is some(first) and row.size != first.size {
+      fail Mistake.uneven_row(line_number, row.size, first.size)
+    }
+
+    rows.push(row)
+  }
+
+  Maze { rows, start: start else fail Mistake.no_start, goal: goal else fail Mistake.no_goal }
+}
