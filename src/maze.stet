@@ -13,6 +13,21 @@ pub fn column_name(column: Int) -> Text {
   if column < 26 { "{letter}" } else { "{column_name(column / 26 - 1)}{letter}" }
 }
 
+// Right, down, left and up, which is the order in which every search tries them.
+pub fn Square.neighbors(self) -> [Square; 4] {
+  [
+    Square { row: @row, column: @column + 1 },
+    Square { row: @row + 1, column: @column },
+    Square { row: @row, column: @column - 1 },
+    Square { row: @row - 1, column: @column },
+  ]
+}
+
+// The number of steps to `other` if nothing were in the way.
+pub fn Square.steps_to(self, other: Square) -> Int {
+  (@row - other.row).abs() + (@column - other.column).abs()
+}
+
 pub type MudCost = Int where 2 <= it <= 9
 pub type Ground = path | mud(MudCost) | corn
 

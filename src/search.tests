@@ -1,0 +1,119 @@
+import ./samples { FewBites, Side, random_maze }
+
+fn finish(field: Maze, method: Method, bites: Size) -> Search {
+  var search = Search(field, method, bites)
+  while not search.is_finished() { _ = search.tick() }
+  search
+}
+
+fn solve(text: Str, method: Method, bites: Size) -> Text {
+  route = finish(maze.parse(text), method, bites).route() else return "unreachable"
+  "{route.steps.map(square => square.name()).join(" ")}, cost {route.cost}, bites {route.bites}"
+}
+
+test "breadth-first wades through mud that the others walk around" {
+  expect solve("S9G\n...", :breadth_first, 0) == "B1 C1, cost 10, bites 0"
+  expect solve("S9G\n...", each(:dijkstra, :a_star), 0) == "A2 B2 C2 C1, cost 4, bites 0"
+}
+
+test "a route needs a bite for each wall" {
+  method = each(Method.all)
+  expect solve("S#.#G", method, each(0, 1)) == "unreachable"
+  expect solve("S#.#G", method, each(2, 1 << 56)) == "B1 C1 D1 E1, cost 4, bites 2"
+}
+
+test "a cow saves her bite for the wall that she can't walk around" {
+  expect solve("S#.#G\n...##", each(Method.all), 1) == "A2 B2 C2 C1 D1 E1, cost 6, bites 1"
+}
+
+test "A* moves a waiting square up when it finds a cheaper way there" {
+  var search = Search(maze.parse("S2#G\n...."), :a_star, 0), lists = List<Text>()
+  for _ in 0..3 {
+    _ = search.tick()
+    lists.push(search.waiting.map(entry => "{entry.place.square.name()}={entry.rank()}").join(" "))
+  }
+
+  expect lists == ["B1=4 A2=5", "A2=5 B2=6", "B2=5"]
+}
+
+// A slow model: it relaxes every step in every layer until nothing changes.
+fn least_distance(field: Maze, bites_allowed: Int, counts_steps: Bool) -> Int? {
+  var least = Map.of_pairs([((field.start.row, field.start.column, 0), 0)])
+  loop {
+    before = copy least
+    for (row, column, bites), distance in before {
+      for (down, right) in [(0, 1), (0, -1), (1, 0), (-1, 0)] {
+        ground = field.ground(Square { row: row + down, column: column + right }) else continue
+        key = (row + down, column + right, bites + if ground == :corn { 1 } else { 0 })
+        further = distance + if ground is :mud(cost) and not counts_steps { cost } else { 1 }
+        if key.2 <= bites_allowed { least[key] = min(further, least.get(key) else further) }
+      }
+    }
+
+    if least == before { break }
+  }
+
+  goal = field.goal
+  least
+    .filter_map((key, distance) => if (key.0, key.1) == (goal.row, goal.column) {
+      distance
+    } else {
+      none
+    })
+    .min()
+}
+
+test "each route is as good as a slow model's" (
+  seed: u32,
+  width: Side,
+  height: Side,
+  bites: FewBites,
+) {
+  field = random_maze(seed, width, height)
+  expect finish(field, :breadth_first, bites).route()?.steps.size
+    == least_distance(field, bites, true)
+  expect finish(field, :dijkstra, bites).route()?.cost == least_distance(field, bites, false)
+  expect finish(field, :a_star, bites).route()?.cost == least_distance(field, bites, false)
+}
+
+test "a route can be walked" (
+  seed: u32,
+  width: Side,
+  height: Side,
+  bites: FewBites,
+  method: Method,
+) {
+  field = random_maze(seed, width, height)
+  route = finish(field, method, bites).route() else return
+  var here = field.start, cost = 0, eaten = 0
+  for square in route.steps {
+    expect (square.row - here.row).abs() + (square.column - here.column).abs() == 1
+    ground = field.ground(square) else panic("the route left the maze")
+    cost += if ground is :mud(depth) { depth } else { 1 }
+    if ground == :corn { eaten += 1 }
+    here = square
+  }
+
+  expect (here, cost, eaten) == (field.goal, route.cost, route.bites)
+  expect eaten <= bites
+}
+
+test "no place is taken twice" (
+  seed: u32,
+  width: Side,
+  height: Side,
+  bites: FewBites,
+  method: Method,
+) {
+  places = finish(random_maze(seed, width, height), method, bites).taken.map(entry => entry.place)
+  expect Set.of(places).size == places.size
+}
+
+test "breadth-first's list is a queue" (seed: u32, width: Side, height: Side, bites: FewBites) {
+  var search = Search(random_maze(seed, width, height), :breadth_first, bites)
+  while not search.is_finished() {
+    rest = copy search.waiting[1..]
+    joined = search.tick()
+    expect search.waiting == rest + joined
+  }
+}
