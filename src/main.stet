@@ -3,6 +3,8 @@ import cli
 import io
 import system
 import ./maze { Maze }
+import ./race
+import ./wording
 
 // Races breadth-first, Dijkstra and A* searches through a corn maze.
 //
@@ -10,9 +12,10 @@ import ./maze { Maze }
 // ~ mud that costs 5, and 2 to 9 mud that costs that much.
 data Options {
   maze: cli.FileOrDash?,  // the maze, or else standard input
+  bites: Size = 0,        // how many walls a cow may eat through
 }
 
-Options is cli.Cli { maze as "MAZE" }
+Options is cli.Cli { maze as "MAZE", bites as "-b --bites N" }
 
 type Failure { exit_code: u8, message: Text }
 
@@ -26,9 +29,7 @@ fn read_maze(path: Path?) -> Maze {
 
 fn run(options: Options) {
   field = read_maze(options.maze?.path())
-  io.print_error(
-    "{field.width()} by {field.height()}, from {field.start.name()} to {field.goal.name()}"
-  )
+  io.print_error(wording.summary(race.run(field, options.bites)))
 }
 
 fn main() -> u8 {

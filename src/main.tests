@@ -2,6 +2,13 @@
 import server/scenarios { CommandResult, run_command }
 
 const muddy_maze = "S9G\n.#.\n...\n"
+const muddy_summary = """
+  Breadth-first: cost 10, 2 steps, 0 bites, after 4 ticks
+  Dijkstra:      cost 6, 6 steps, 0 bites, after 7 ticks
+  A*:            cost 6, 6 steps, 0 bites, after 7 ticks
+  They first disagree at tick 2: Breadth-first takes B1, Dijkstra takes A2, A* takes A2.
+
+  """
 
 fn with_tool(scene: fn()) {
   scenarios.run(main, autostart: false, files: [("maze", muddy_maze)], scene)
@@ -10,7 +17,7 @@ fn with_tool(scene: fn()) {
 test "the maze comes from a file or from standard input" with scenarios {
   with_tool(() => {
     from_file = run_command("maze")
-    expect from_file == CommandResult { stderr: "3 by 3, from A1 to C1\n" }
+    expect from_file == CommandResult { stderr: muddy_summary }
     expect run_command("", input: muddy_maze) == from_file
     expect run_command("-", input: muddy_maze) == from_file
   })
@@ -25,5 +32,15 @@ test "a mistake in the maze exits with 1, and a missing file with 2" with scenar
 
     expect run_command("x")
       == CommandResult { exit_code: 2, stderr: "cornrace: \"x\": no such file or folder\n" }
+  })
+}
+
+test "an unreachable goal is an answer, and a bite can change it" with scenarios {
+  with_tool(() => {
+    starved = run_command("", input: "S#G")
+    expect starved.exit_code == 0 and starved.stderr.count("unreachable, after 1 tick\n") == 3
+    expect starved.stderr.ends_with("The searches never disagree.\n")
+    expect run_command("--bites 1", input: "S#G").stderr.count("cost 2, 2 steps, 1 bite,") == 3
+    expect run_command("--bites -1", input: "S#G").exit_code == 2
   })
 }

@@ -20,7 +20,7 @@ expect_text() {
 
 printf 'S9G\n.#.\n...\n' > maze
 expect_exit 0 "$PROGRAM" maze
-expect_text err '3 by 3'
+expect_text err 'Dijkstra:      cost 6,'
 
 expect_exit 2 "$PROGRAM" missing
 expect_text err 'no such file or folder'

@@ -1,0 +1,44 @@
+import ./samples { FewBites, Side, random_maze }
+
+fn choices(lane: Lane) -> Text {
+  lane.turns.map(turn => turn.taken.place.square.name()).join(" ")
+}
+
+test "each search takes its squares in its own order" {
+  race = run(maze.parse("S9G\n..."), 0)
+  expect race.lanes.map(choices) == ["A1 B1 A2 C1", "A1 A2 B2 C2 C1", "A1 A2 B2 C2 C1"]
+  expect (race.first_disagreement(), race.last_tick()) == (2, 5)
+}
+
+test "A* can be the one that disagrees" {
+  race = run(maze.parse("G.S.."), 0)
+  expect race.lanes.map(choices) == ["C1 D1 B1 E1 A1", "C1 D1 B1 E1 A1", "C1 B1 A1"]
+  expect race.first_disagreement() == 2
+}
+
+test "searches with no choice never disagree" {
+  expect run(maze.parse(each("SG", "S.~#G", "S#G")), each(0, 1)).first_disagreement() is none
+}
+
+test "the same square in another layer is another choice" {
+  var race = run(maze.parse("S..G"), 0)
+  race.lanes[2].turns[2].taken.place.bites = 1
+  expect race.first_disagreement() == 3
+}
+
+test "each turn takes one waiting square" (seed: u32, width: Side, height: Side, bites: FewBites) {
+  field = random_maze(seed, width, height)
+  for lane in run(field, bites).lanes {
+    var next = Place { square: field.start, bites: 0 }, waiting = Set.of([next])
+    for turn in lane.turns {
+      expect turn.taken.place == next and waiting.has(next)
+      _ = waiting.swap_remove(next)
+      waiting.extend(turn.joined.map(entry => entry.place))
+      expect turn.waiting_count == waiting.size
+      expect turn.front.size == min(waiting.size, front_size)
+      if turn.front.first() is some(first) { next = first.place }
+    }
+
+    expect lane.route is not none or waiting.is_empty()
+  }
+}

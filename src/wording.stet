@@ -1,0 +1,30 @@
+// How a race is put into words, in the picture and on the terminal.
+import ./race { Lane, Race }
+import ./search { Place }
+
+pub fn bites(count: Int) -> Text { count.with_noun("bite", "bites") }
+pub fn ticks(count: Int) -> Text { count.with_noun("tick", "ticks") }
+
+pub fn place(it: Place) -> Text {
+  if it.bites == 0 { it.square.name() } else { "{it.square.name()} with {bites(it.bites)}" }
+}
+
+pub fn outcome(lane: Lane) -> Text {
+  after = "after {ticks(lane.turns.size)}"
+  route = lane.route else return "unreachable, {after}"
+  "cost {route.cost}, {route.steps.size.with_noun("step", "steps")}, {bites(route.bites)}, {after}"
+}
+
+pub fn disagreement(race: Race) -> Text {
+  tick = race.first_disagreement() else return "The searches never disagree."
+  choices = race.lanes.map(lane => {
+    "{lane.method.title} takes {lane.choice(tick).map(place) else "nothing"}"
+  })
+
+  "They first disagree at tick {tick}: {choices.join(", ")}."
+}
+
+pub fn summary(race: Race) -> Text {
+  lines = race.lanes.map(lane => "{"{lane.method.title}:".pad_end(15)}{outcome(lane)}")
+  "{lines.join("\n")}\n{disagreement(race)}"
+}
