@@ -1,5 +1,5 @@
 // These tests run the real main on a simulated machine.
-import server/scenarios { CommandResult, run_command }
+import server/scenarios { CommandResult, read_file, run_command }
 
 const muddy_maze = "S9G\n.#.\n...\n"
 const muddy_summary = """
@@ -17,7 +17,8 @@ fn with_tool(scene: fn()) {
 test "the maze comes from a file or from standard input" with scenarios {
   with_tool(() => {
     from_file = run_command("maze")
-    expect from_file == CommandResult { stderr: muddy_summary }
+    expect (from_file.exit_code, from_file.stderr) == (0, muddy_summary)
+    expect from_file.stdout.starts_with("<svg ") and from_file.stdout.ends_with("</svg>\n")
     expect run_command("", input: muddy_maze) == from_file
     expect run_command("-", input: muddy_maze) == from_file
   })
@@ -42,5 +43,21 @@ test "an unreachable goal is an answer, and a bite can change it" with scenarios
     expect starved.stderr.ends_with("The searches never disagree.\n")
     expect run_command("--bites 1", input: "S#G").stderr.count("cost 2, 2 steps, 1 bite,") == 3
     expect run_command("--bites -1", input: "S#G").exit_code == 2
+  })
+}
+
+test "--out saves what would have been printed" with scenarios {
+  with_tool(() => {
+    expect run_command("maze -o race.svg") == CommandResult { stderr: muddy_summary }
+    expect read_file("race.svg") == run_command("maze").stdout
+    expect run_command("maze -o nowhere/race.svg").exit_code == 3
+  })
+}
+
+test "the maze is never overwritten" with scenarios {
+  with_tool(() => {
+    expect run_command("maze -o ./maze")
+      == CommandResult { exit_code: 2, stderr: "cornrace: --out would overwrite the maze\n" }
+    expect read_file("maze") == muddy_maze
   })
 }

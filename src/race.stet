@@ -48,6 +48,18 @@ pub fn Race.last_tick(self) -> Int {
   last
 }
 
+// The highest layer in which any search had a square waiting.
+pub fn Race.most_bites_used(self) -> Size {
+  var most: Size = 0
+  for lane in @lanes {
+    for turn in lane.turns {
+      for entry in turn.joined { most = max(most, entry.place.bites) }
+    }
+  }
+
+  most
+}
+
 // Returns the first tick at which the searches don't all take the same square in the same layer.
 pub fn Race.first_disagreement(self) -> Int? {
   for tick in 1..=@last_tick() {

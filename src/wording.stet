@@ -1,12 +1,18 @@
 // How a race is put into words, in the picture and on the terminal.
 import ./race { Lane, Race }
-import ./search { Place }
+import ./search { Method, Place }
 
 pub fn bites(count: Int) -> Text { count.with_noun("bite", "bites") }
 pub fn ticks(count: Int) -> Text { count.with_noun("tick", "ticks") }
 
 pub fn place(it: Place) -> Text {
   if it.bites == 0 { it.square.name() } else { "{it.square.name()} with {bites(it.bites)}" }
+}
+
+pub table rule(method: Method) -> Str {
+  :breadth_first => "takes the square that has waited longest, and ignores mud"
+  :dijkstra      => "takes the square with the lowest cost so far"
+  :a_star        => "takes the lowest cost so far + straight steps left to the barn"
 }
 
 pub fn outcome(lane: Lane) -> Text {

@@ -1,0 +1,6 @@
+...#....#...
+.#.#.##.#.#.
+S.~~~#..#.#G
+.#~~~#.~~.#.
+.#.#.#.~~##.
+...#...#....

@@ -1,0 +1,89 @@
+// Draws the maze, and what a search does in its layers.
+import markup
+import ./art { sprite }
+import ./layout { Layout, Point }
+import ./maze { Maze, Square, column_name }
+import ./search { Place, Route }
+import ./wording
+
+// Defines the maze once, as a sprite that every layer of every lane uses.
+pub fn field_sprite(maze: Maze, cell: Int) -> Html {
+  (width, height) = (maze.width() * cell, maze.height() * cell)
+  var parts = List<Html>(), grid = ""
+  for row in 0..maze.height() {
+    for column in 0..maze.width() {
+      ground = maze.ground(Square { row, column }) else panic("a maze is a rectangle")
+      parts.push(art.ground(ground, Point { x: column * cell, y: row * cell }))
+    }
+  }
+
+  for row in 0..=maze.height() { grid.add("M0 {row * cell}h{width}") }
+  for column in 0..=maze.width() { grid.add("M{column * cell} 0v{height}") }
+
+  // Small squares have room for only every other label.
+  stride = if cell < 16 { 2 } else { 1 }
+  for column in 0..maze.width() by stride {
+    x = column * cell + cell / 2
+    parts.push(
+      "<text x='{x}' y='-4' class='axis' text-anchor='middle'>{column_name(column)}</text>"
+    )
+  }
+
+  for row in 0..maze.height() by stride {
+    y = row * cell + cell / 2 + 4
+    parts.push("<text x='-4' y='{y}' class='axis' text-anchor='end'>{row + 1}</text>")
+  }
+
+  """
+    <g id="field"><rect width="{width}" height="{height}" fill="#f8efd4"/>{parts}<path d="{grid}" stroke="#33302a" opacity="0.12"/></g>
+
+    """
+}
+
+pub fn layers(layout: Layout) -> Html {
+  var parts = List<Html>()
+  for layer in 0..layout.layer_count {
+    at = layout.map_corner(layer)
+    parts.push("""
+      <text x="{at.x}" y="{at.y - 19}" class="layer">{wording.bites(layer)} used</text>{sprite(:field, at)}
+
+      """)
+  }
+
+  "{parts}"
+}
+
+// The start is in the first layer, and the goal counts in any of them.
+pub fn landmarks(maze: Maze, layout: Layout) -> Html {
+  var parts: List<Html> = [sprite(:start, layout.corner(Place { square: maze.start, bites: 0 }))]
+  for bites in 0..layout.layer_count {
+    parts.push(sprite(:goal, layout.corner(Place { square: maze.goal, bites })))
+  }
+
+  "{parts}"
+}
+
+// At each bite, the line stops at the corn, and a dotted arc leads to that square in the next
+// layer.
+pub fn route(found: Route, maze: Maze, layout: Layout) -> Html {
+  var place = Place { square: maze.start, bites: 0 }, eaten = List<Html>(), hops = ""
+  start = layout.center(place)
+  var line = "M{start.x} {start.y}"
+  for square in found.steps {
+    place.square = square
+    to = layout.center(place)
+    line.add("L{to.x} {to.y}")
+    if maze.ground(square) == :corn {
+      place.bites += 1
+      landing = layout.center(place)
+      eaten.push(sprite(:eaten, layout.corner(place)))
+      line.add("M{landing.x} {landing.y}")
+      hops.add("M{to.x} {to.y}Q{(to.x + landing.x) / 2} {to.y - 60} {landing.x} {landing.y}")
+    }
+  }
+
+  width = layout.cell / 6 + 1
+  """
+    {eaten}<path d="{hops}" class="halo" stroke-width="5" opacity="0.7"/><path d="{hops}" class="hop"/><path d="{line}" class="halo" stroke-width="{width + 3}"/><path d="{line}" class="route" stroke-width="{width}"/>{sprite(:cow, layout.corner(place))}
+    """
+}

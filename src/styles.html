@@ -1,0 +1,16 @@
+<style>
+svg { font: 14px "Liberation Sans", Arial, Helvetica, sans-serif; fill: #33302a }
+#breadth_first { color: #1769c4 }
+#dijkstra { color: #7b35c1 }
+#a_star { color: #d02563 }
+.title { font-size: 24px; font-weight: bold }
+.name { font-size: 18px; font-weight: bold; fill: currentColor }
+.note { fill: #6b6455 }
+.outcome { font-size: 16px; font-weight: bold; fill: currentColor; text-anchor: end }
+.layer { font-size: 13px; font-weight: bold }
+.axis { font-size: 10px; fill: #6b6455 }
+.mud, .start { font-size: 11px; font-weight: bold; fill: #fff; text-anchor: middle }
+.route, .halo, .hop { fill: none; stroke: currentColor; stroke-linecap: round; stroke-linejoin: round }
+.halo { stroke: #fff }
+.hop { stroke-width: 2.5; stroke-dasharray: 1 6 }
+</style>
