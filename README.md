@@ -1,3 +1,3 @@
 # cornrace
 
-Races breadth-first, Dijkstra and A* searches through a corn maze. So far it draws only the finish.
+Races breadth-first, Dijkstra and A* searches through a corn maze.

@@ -5,16 +5,18 @@ import system
 import ./maze { Maze }
 import ./picture
 import ./race
+import ./timeline { TickTime, Timeline }
 import ./wording
 
-// Races breadth-first, Dijkstra and A* searches through a corn maze, and draws them as an SVG.
+// Races breadth-first, Dijkstra and A* searches through a corn maze, and animates them in an SVG.
 //
 // A maze has a line for each row: S is the start, G the goal, # corn, . a path that costs 1,
 // ~ mud that costs 5, and 2 to 9 mud that costs that much.
 data Options {
-  maze: cli.FileOrDash?,  // the maze, or else standard input
-  bites: Size = 0,        // how many walls a cow may eat through
-  out: cli.File?,         // where to save the SVG, instead of printing it
+  maze: cli.FileOrDash?,   // the maze, or else standard input
+  bites: Size = 0,         // how many walls a cow may eat through
+  out: cli.File?,          // where to save the SVG, instead of printing it
+  tick: TickTime = 400ms,  // how long each tick is shown
 }
 
 Options is cli.Cli {
@@ -44,7 +46,7 @@ fn run(options: Options) {
   refuse_to_overwrite(options.maze?.path(), options.out?.path())
   finished = race.run(field, options.bites)
   io.save_or_print(options.out?.path(), add => {
-    picture.draw(finished, piece => add(piece.text()))
+    picture.draw(finished, Timeline { tick_time: options.tick }, piece => add(piece.text()))
   }) catch e {
     fail Failure { exit_code: 3, message: "couldn't write the picture: {e}" }
   }

@@ -3,7 +3,7 @@ import markup
 import ./art { sprite }
 import ./layout { Layout, Point }
 import ./maze { Maze, Square, column_name }
-import ./search { Place, Route }
+import ./search { Entry, Place, Route }
 import ./wording
 
 // Defines the maze once, as a sprite that every layer of every lane uses.
@@ -61,6 +61,30 @@ pub fn landmarks(maze: Maze, layout: Layout) -> Html {
   }
 
   "{parts}"
+}
+
+// A square that has been taken, with a line back to the one that it was reached from.
+pub fn trodden(place: Place, came_from: Place?, maze: Maze, layout: Layout) -> Html {
+  corner = layout.corner(place)
+  stubble: Html = if maze.ground(place.square) == :corn { sprite(:eaten, corner) } else { "" }
+  line: Html = if came_from is some(previous) and previous.bites == place.bites {
+    (from, to) = (layout.center(previous), layout.center(place))
+    "<path d='M{from.x} {from.y}L{to.x} {to.y}' class='trail'/>"
+  } else {
+    ""
+  }
+
+  "{stubble}{sprite(:trodden, corner)}{line}"
+}
+
+// A square of the frontier, with its rank if there's room to read one.
+pub fn waiting(entry: Entry, layout: Layout) -> Html {
+  ring = sprite(:waiting, layout.corner(entry.place))
+  size = layout.cell * 10 / (8 + 8 * max("{entry.rank()}".size, 2))
+  if size < 7 { return ring }
+
+  at = layout.center(entry.place)
+  "{ring}<text x='{at.x}' y='{at.y + size * 3 / 8}' font-size='{size}' class='rank'>{entry.rank()}</text>"
 }
 
 // At each bite, the line stops at the corn, and a dotted arc leads to that square in the next

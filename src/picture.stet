@@ -1,12 +1,14 @@
-// Writes a race as an SVG, a piece at a time, since a long race makes a large one.
+// Writes a race as an animated SVG, a piece at a time, since a long race makes a large one.
 import markup
 import ./art
 import ./layout { Layout, margin }
 import ./maps
 import ./race { Lane, Race }
+import ./search { Entry, Place }
+import ./timeline { Tick, Timeline }
 import ./wording
 
-pub fn draw<E>(race: Race, put: fn(Html) fails E) {
+pub fn draw<E>(race: Race, timeline: Timeline, put: fn(Html) fails E) {
   layout = Layout(race)
   (width, height) = (layout.width(), layout.height(race.lanes.size))
   put("""
@@ -21,26 +23,76 @@ pub fn draw<E>(race: Race, put: fn(Html) fails E) {
 
     """)
 
+  draw_clock(race, layout, timeline, put)
   for index, lane in race.lanes {
     put("""
       <g id="{lane.method.name}" transform="translate({margin} {layout.lane_top(index)})">
 
       """)
-    draw_lane(lane, race, layout, put)
+    draw_lane(lane, race, layout, timeline, put)
     put("</g>\n")
   }
 
   put("</svg>\n")
 }
 
-fn draw_lane<E>(lane: Lane, race: Race, layout: Layout, put: fn(Html) fails E) {
+fn draw_clock<E>(race: Race, layout: Layout, timeline: Timeline, put: fn(Html) fails E) {
+  right = layout.width() - margin
+  for tick in 1..=race.last_tick() {
+    put(
+      timeline.during(
+        tick,
+        "<text x='{right}' y='34' class='clock'>Tick {tick} of {race.last_tick()}</text>",
+      )
+    )
+  }
+
+  put(
+    timeline.onward(race.last_tick() + 1, "<text x='{right}' y='34' class='clock'>Finished</text>")
+  )
+}
+
+fn draw_lane<E>(lane: Lane, race: Race, layout: Layout, timeline: Timeline, put: fn(Html) fails E) {
   put("""
     <rect width="{layout.lane_width()}" height="{layout.lane_height()}" rx="10" fill="#fff"/>
     <text x="{margin}" y="26"><tspan class="name">{lane.method.title}</tspan><tspan dx="10" class="note">{wording.rule(lane.method)}</tspan></text>
-    {maps.layers(layout)}{maps.landmarks(race.maze, layout)}
-
+    {maps.layers(layout)}
     """)
-  put("{finish(lane, race, layout)}\n")
+
+  for index, turn in lane.turns {
+    came_from = turn.taken.came_from.map(earlier => lane.turns[earlier].taken.place)
+    put(timeline.onward(index + 1, maps.trodden(turn.taken.place, came_from, race.maze, layout)))
+  }
+
+  draw_frontier(lane, layout, timeline, put)
+  put("{maps.landmarks(race.maze, layout)}\n")
+  for index, turn in lane.turns {
+    put(timeline.during(index + 1, art.sprite(:cow, layout.corner(turn.taken.place))))
+  }
+
+  put(timeline.onward(lane.turns.size + 1, finish(lane, race, layout)))
+}
+
+// A tick shows the moment of choice, so a square appears at the tick after the one that found it.
+// It stays until it's taken, or until a shorter way to it takes its place.
+fn draw_frontier<E>(lane: Lane, layout: Layout, timeline: Timeline, put: fn(Html) fails E) {
+  var showing = Map<Place, (Entry, Tick)>()
+  for index, turn in lane.turns {
+    tick = index + 1
+    if showing.swap_remove(turn.taken.place) is some((entry, since)) and since < tick {
+      put(timeline.between(since, tick, maps.waiting(entry, layout)))
+    }
+
+    for joined in turn.joined {
+      if showing.get(joined.place) is some((entry, since)) {
+        put(timeline.between(since, tick + 1, maps.waiting(entry, layout)))
+      }
+
+      showing[joined.place] = (joined, tick + 1)
+    }
+  }
+
+  for _, (entry, since) in showing { put(timeline.onward(since, maps.waiting(entry, layout))) }
 }
 
 fn finish(lane: Lane, race: Race, layout: Layout) -> Html {

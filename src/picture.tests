@@ -1,9 +1,87 @@
 import ./maze
 
-fn svg_of(text: Str, bites: Size) -> Text {
+import ./samples { FewBites, Side, random_maze }
+import ./search { Search }
+
+fn drawn(it: Race) -> Text {
   var svg = ""
-  draw(race.run(maze.parse(text), bites), piece => svg.add(piece.text()))
+  draw(it, Timeline { tick_time: 100ms }, piece => svg.add(piece.text()))
   svg
+}
+
+fn svg_of(text: Str, bites: Size) -> Text { drawn(race.run(maze.parse(text), bites)) }
+
+// A line of the SVG, and when a player would show it. Each timed group has a line to itself.
+data Piece { line: Text, begin: Int = 0, end: Int = 0, shown_inside: Bool = false }
+
+fn pieces(svg: Str) -> List<Piece> {
+  svg.lines().map(line => {
+    (_, some(timing)) = line.cut_text("<set ") else return Piece { line }
+    words = timing.split('\'').list()
+    Piece {
+      line,
+      begin: words[5].trim_suffix("ms").to_int() else panic("begin"),
+      end: words[7].trim_suffix("ms").to_int() else panic("end"),
+      shown_inside: words[3] == "inline",
+    }
+  })
+}
+
+fn frame(all: [Piece], ms: Int) -> Text {
+  all
+    .filter(piece => (piece.begin <= ms < piece.end) == piece.shown_inside)
+    .map(piece => piece.line)
+    .join("\n")
+}
+
+fn lane_pieces(svg: Str, lane: Lane) -> List<Piece> {
+  (_, some(rest)) = svg.cut_text("<g id=\"{lane.method.name}\"") else panic("no such lane")
+  pieces(rest.cut_text("\n</g>\n").0)
+}
+
+// Whether this sprite is at each of these places, and nowhere else.
+fn is_just_at(shown: Str, name: Str, places: [Place], layout: Layout) -> Bool {
+  shown.count("'#{name}'") == places.size and places.all(place => {
+    shown.contains("'#{name}' x='{layout.corner(place).x}' y='{layout.corner(place).y}'")
+  })
+}
+
+test "each frame shows what a search has at that tick" (
+  seed: u32,
+  width: Side,
+  height: Side,
+  bites: FewBites,
+) {
+  it = race.run(random_maze(seed, width, height), bites)
+  (svg, layout) = (drawn(it), Layout(it))
+  for lane in it.lanes {
+    all = lane_pieces(svg, lane)
+    var search = Search(it.maze, lane.method, bites), ms = 0
+    while not search.is_finished() {
+      shown = frame(all, ms)
+      expect frame(all, ms + 99) == shown
+      waiting = search.waiting.map(entry => entry.place)
+      _ = search.tick()
+      expect is_just_at(shown, "cow", waiting[..1], layout)
+      expect is_just_at(shown, "waiting", waiting[1..], layout)
+      expect is_just_at(shown, "trodden", search.taken.map(entry => entry.place), layout)
+      expect not shown.contains("outcome")
+      ms += 100
+    }
+
+    last = frame(all, ms)
+    expect last == frame(all, Int.max_value())
+    expect is_just_at(last, "waiting", search.waiting.map(entry => entry.place), layout)
+    expect last.contains("unreachable") == not search.has_arrived()
+  }
+}
+
+test "the clock counts every tick once" {
+  all = pieces(svg_of("S.G", 0))
+  for index, words in ["Tick 1 of 3", "Tick 2 of 3", "Tick 3 of 3", "Finished"] {
+    shown = frame(all, index * 100)
+    expect shown.count("class='clock'") == 1 and shown.contains(words)
+  }
 }
 
 test "each lane has a layer for each number of bites used, however many are allowed" {

@@ -10,6 +10,10 @@ svg { font: 14px "Liberation Sans", Arial, Helvetica, sans-serif; fill: #33302a 
 .layer { font-size: 13px; font-weight: bold }
 .axis { font-size: 10px; fill: #6b6455 }
 .mud, .start { font-size: 11px; font-weight: bold; fill: #fff; text-anchor: middle }
+.mud { font-size: 8px }
+.rank { font-weight: bold; fill: currentColor; text-anchor: middle }
+.clock { font-size: 20px; font-weight: bold; text-anchor: end }
+.trail { stroke: currentColor; stroke-width: 1.5 }
 .route, .halo, .hop { fill: none; stroke: currentColor; stroke-linecap: round; stroke-linejoin: round }
 .halo { stroke: #fff }
 .hop { stroke-width: 2.5; stroke-dasharray: 1 6 }
