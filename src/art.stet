@@ -40,3 +40,31 @@ pub fn ground(it: Ground, at: Point) -> Html {
     :corn => sprite(:corn, at)
   }
 }
+
+const explained: List<(Sprite, Text)> = [
+  (:corn, "corn: costs 1 and a bite"),
+  (:eaten, "eaten corn"),
+  (:start, "start"),
+  (:goal, "goal"),
+  (:waiting, "waiting"),
+  (:cow, "being taken"),
+  (:trodden, "taken"),
+]
+
+// The key under the title. Its sprites are scaled back from a square's size to 20 pixels.
+pub fn legend(cell: Int) -> Html {
+  origin = Point { x: 0, y: 0 }
+  var items: List<(Html, Str)> = [(ground(:mud(5), origin), "mud: costs its number")]
+  for (it, words) in explained { items.push((sprite(it, origin), words)) }
+
+  scale = (20.0 / F64(cell)).to_fixed(4)
+  var parts = List<Html>(), x = layout.margin
+  for (icon, words) in items {
+    parts.push(
+      "<g transform='translate({x} 51) scale({scale})'>{icon}</g><text x='{x + 27}' y='66'>{words}</text>"
+    )
+    x += 52 + words.size * 13 / 2
+  }
+
+  "<g color='#6b6455' class='note'>{parts}</g>"
+}

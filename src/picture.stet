@@ -3,6 +3,7 @@ import markup
 import ./art
 import ./layout { Layout, margin }
 import ./maps
+import ./panel
 import ./race { Lane, Race }
 import ./search { Entry, Place }
 import ./timeline { Tick, Timeline }
@@ -20,6 +21,7 @@ pub fn draw<E>(race: Race, timeline: Timeline, put: fn(Html) fails E) {
     <rect width="{width}" height="{height}" fill="#f3eedf"/>
     <text x="{margin}" y="34" class="title">Searches race through corn</text>
     <text x="356" y="34" class="note">Each cow is allowed {wording.bites(race.bites_allowed)}.</text>
+    {art.legend(layout.cell)}
 
     """)
 
@@ -30,6 +32,7 @@ pub fn draw<E>(race: Race, timeline: Timeline, put: fn(Html) fails E) {
 
       """)
     draw_lane(lane, race, layout, timeline, put)
+    draw_panel(lane, race, layout, timeline, put)
     put("</g>\n")
   }
 
@@ -70,7 +73,9 @@ fn draw_lane<E>(lane: Lane, race: Race, layout: Layout, timeline: Timeline, put:
     put(timeline.during(index + 1, art.sprite(:cow, layout.corner(turn.taken.place))))
   }
 
-  put(timeline.onward(lane.turns.size + 1, finish(lane, race, layout)))
+  if lane.route is some(found) {
+    put(timeline.onward(lane.turns.size + 1, maps.route(found, race.maze, layout)))
+  }
 }
 
 // A tick shows the moment of choice, so a square appears at the tick after the one that found it.
@@ -95,7 +100,20 @@ fn draw_frontier<E>(lane: Lane, layout: Layout, timeline: Timeline, put: fn(Html
   for _, (entry, since) in showing { put(timeline.onward(since, maps.waiting(entry, layout))) }
 }
 
-fn finish(lane: Lane, race: Race, layout: Layout) -> Html {
-  route: Html = if lane.route is some(found) { maps.route(found, race.maze, layout) } else { "" }
-  "{route}<text x='{layout.lane_width() - margin}' y='26' class='outcome'>{wording.outcome(lane)}</text>"
+fn draw_panel<E>(
+  lane: Lane,
+  race: Race,
+  layout: Layout,
+  timeline: Timeline,
+  put: fn(Html) fails E,
+) {
+  corner = layout.list_corner()
+  put("<g transform='translate({corner.x} {corner.y})'>\n")
+  put(timeline.between(1, lane.turns.size + 1, panel.headings(lane.method)))
+  for index, turn in lane.turns {
+    put(timeline.during(index + 1, panel.waiting_list(turn, index, lane.method)))
+  }
+
+  put(timeline.onward(lane.turns.size + 1, panel.result(lane, race.bites_allowed)))
+  put("</g>")
 }

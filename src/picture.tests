@@ -36,7 +36,7 @@ fn frame(all: [Piece], ms: Int) -> Text {
 
 fn lane_pieces(svg: Str, lane: Lane) -> List<Piece> {
   (_, some(rest)) = svg.cut_text("<g id=\"{lane.method.name}\"") else panic("no such lane")
-  pieces(rest.cut_text("\n</g>\n").0)
+  pieces(rest.cut_text("\n</g></g>\n").0)
 }
 
 // Whether this sprite is at each of these places, and nowhere else.
@@ -44,6 +44,25 @@ fn is_just_at(shown: Str, name: Str, places: [Place], layout: Layout) -> Bool {
   shown.count("'#{name}'") == places.size and places.all(place => {
     shown.contains("'#{name}' x='{layout.corner(place).x}' y='{layout.corner(place).y}'")
   })
+}
+
+// The list has the search's first entries in order, and marks exactly one as taken: the first.
+fn expect_list(shown: Str, search: Search) {
+  rows = shown.split_text("<tspan x=\"50\">").list()[2..]  // The column's heading comes first.
+  expect rows.size == min(search.waiting.size, 8)
+  for index, row in rows {
+    entry = search.waiting[index]
+    expect row.starts_with(
+      "{entry.place.square.name()}</tspan><tspan x=\"114\">{entry.place.bites}<"
+    )
+    expect row.cut_text("</tspan></text>").0.ends_with("{entry.rank()}")
+  }
+
+  expect shown.count("class='taken'") == 1
+  expect shown.contains(
+    "class='taken'>take<tspan x=\"50\">{search.waiting[0].place.square.name()}<"
+  )
+  expect shown.contains("and {search.waiting.size - 8} more") == (search.waiting.size > 8)
 }
 
 test "each frame shows what a search has at that tick" (
@@ -61,6 +80,7 @@ test "each frame shows what a search has at that tick" (
       shown = frame(all, ms)
       expect frame(all, ms + 99) == shown
       waiting = search.waiting.map(entry => entry.place)
+      expect_list(shown, search)
       _ = search.tick()
       expect is_just_at(shown, "cow", waiting[..1], layout)
       expect is_just_at(shown, "waiting", waiting[1..], layout)
@@ -72,7 +92,9 @@ test "each frame shows what a search has at that tick" (
     last = frame(all, ms)
     expect last == frame(all, Int.max_value())
     expect is_just_at(last, "waiting", search.waiting.map(entry => entry.place), layout)
-    expect last.contains("unreachable") == not search.has_arrived()
+    expect last.contains("Unreachable") == not search.has_arrived()
+    expect not last.contains("class='taken'")
+    if search.route() is some(route) { expect last.contains(">Cost {route.cost}<") }
   }
 }
 
@@ -97,5 +119,11 @@ test "a route crosses to the next layer at a bite" {
 
 test "an unreachable goal has no route, and says so" {
   svg = svg_of("S#.#G", 1)
-  expect svg.count("class='outcome'>unreachable") == 3 and not svg.contains("class=\"route\"")
+  expect svg.count(">Unreachable<") == 3 and not svg.contains("class=\"route\"")
+}
+
+test "a square is marked as new for one tick" {
+  it = race.run(maze.parse("...\n.S.\n..G"), 0)
+  all = lane_pieces(drawn(it), it.lanes[0])
+  expect [0, 100, 200, 300].map(ms => frame(all, ms).count(">new<")) == [0, 3, 2, 1]
 }

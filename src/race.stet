@@ -9,7 +9,7 @@ pub const front_size = 8
 pub data Turn {
   taken: Entry,
   joined: List<Entry>,
-  front: List<Entry>,  // The first entries of the waiting list, after the turn.
+  front: List<Entry>,  // The first entries of the waiting list, at the moment of choice.
   waiting_count: Size,
 }
 
@@ -23,9 +23,9 @@ fn run_lane(maze: Maze, method: Method, bites_allowed: Size) -> Lane {
   var search = Search(maze, method, bites_allowed), turns = List<Turn>()
   while not search.is_finished() {
     taken = search.waiting[0]
-    joined = search.tick()
     front = copy search.waiting.first_items(front_size)
-    turns.push(Turn { taken, joined, front, waiting_count: search.waiting.size })
+    waiting_count = search.waiting.size
+    turns.push(Turn { taken, joined: search.tick(), front, waiting_count })
   }
 
   Lane { method, turns, route: search.route() }

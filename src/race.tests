@@ -29,14 +29,13 @@ test "the same square in another layer is another choice" {
 test "each turn takes one waiting square" (seed: u32, width: Side, height: Side, bites: FewBites) {
   field = random_maze(seed, width, height)
   for lane in run(field, bites).lanes {
-    var next = Place { square: field.start, bites: 0 }, waiting = Set.of([next])
+    var waiting = Set.of([Place { square: field.start, bites: 0 }])
     for turn in lane.turns {
-      expect turn.taken.place == next and waiting.has(next)
-      _ = waiting.swap_remove(next)
-      waiting.extend(turn.joined.map(entry => entry.place))
       expect turn.waiting_count == waiting.size
       expect turn.front.size == min(waiting.size, front_size)
-      if turn.front.first() is some(first) { next = first.place }
+      expect turn.taken == turn.front[0] and waiting.has(turn.taken.place)
+      _ = waiting.swap_remove(turn.taken.place)
+      waiting.extend(turn.joined.map(entry => entry.place))
     }
 
     expect lane.route is not none or waiting.is_empty()

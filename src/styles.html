@@ -6,8 +6,12 @@ svg { font: 14px "Liberation Sans", Arial, Helvetica, sans-serif; fill: #33302a 
 .title { font-size: 24px; font-weight: bold }
 .name { font-size: 18px; font-weight: bold; fill: currentColor }
 .note { fill: #6b6455 }
-.outcome { font-size: 16px; font-weight: bold; fill: currentColor; text-anchor: end }
-.layer { font-size: 13px; font-weight: bold }
+.outcome { font-size: 30px; font-weight: bold; fill: currentColor }
+.heading { font-size: 12px; fill: #6b6455 }
+.taken { font-weight: bold; fill: #fff }
+.new { font-size: 12px; fill: currentColor }
+.right { text-anchor: end }
+.layer, .list { font-size: 13px; font-weight: bold }
 .axis { font-size: 10px; fill: #6b6455 }
 .mud, .start { font-size: 11px; font-weight: bold; fill: #fff; text-anchor: middle }
 .mud { font-size: 8px }

@@ -3,6 +3,7 @@ import ./race { Lane, Race }
 import ./search { Method, Place }
 
 pub fn bites(count: Int) -> Text { count.with_noun("bite", "bites") }
+pub fn steps(count: Int) -> Text { count.with_noun("step", "steps") }
 pub fn ticks(count: Int) -> Text { count.with_noun("tick", "ticks") }
 
 pub fn place(it: Place) -> Text {
@@ -12,13 +13,13 @@ pub fn place(it: Place) -> Text {
 pub table rule(method: Method) -> Str {
   :breadth_first => "takes the square that has waited longest, and ignores mud"
   :dijkstra      => "takes the square with the lowest cost so far"
-  :a_star        => "takes the lowest cost so far + straight steps left to the barn"
+  :a_star        => "takes the lowest cost so far + steps left, if nothing were in the way"
 }
 
-pub fn outcome(lane: Lane) -> Text {
+fn outcome(lane: Lane) -> Text {
   after = "after {ticks(lane.turns.size)}"
   route = lane.route else return "unreachable, {after}"
-  "cost {route.cost}, {route.steps.size.with_noun("step", "steps")}, {bites(route.bites)}, {after}"
+  "cost {route.cost}, {steps(route.steps.size)}, {bites(route.bites)}, {after}"
 }
 
 pub fn disagreement(race: Race) -> Text {
