@@ -1,6 +1,6 @@
 ...#....#...
-.#.#.##.#.#.
-S.~~~#..#.#G
+.#.#.##.#.#G
+S~~~~#..#.#.
 .#~~~#.~~.#.
 .#.#.#.~~##.
 ...#...#....

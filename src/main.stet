@@ -5,7 +5,7 @@ import system
 import ./maze { Maze }
 import ./picture
 import ./race
-import ./timeline { TickTime, Timeline }
+import ./timeline { PauseTime, TickTime }
 import ./wording
 
 // Races breadth-first, Dijkstra and A* searches through a corn maze, and animates them in an SVG.
@@ -17,6 +17,7 @@ data Options {
   bites: Size = 0,         // how many walls a cow may eat through
   out: cli.File?,          // where to save the SVG, instead of printing it
   tick: TickTime = 400ms,  // how long each tick is shown
+  pause: PauseTime = 6s,   // how much longer the first disagreement is shown
 }
 
 Options is cli.Cli {
@@ -46,7 +47,7 @@ fn run(options: Options) {
   refuse_to_overwrite(options.maze?.path(), options.out?.path())
   finished = race.run(field, options.bites)
   io.save_or_print(options.out?.path(), add => {
-    picture.draw(finished, Timeline { tick_time: options.tick }, piece => add(piece.text()))
+    picture.draw(finished, options.tick, options.pause, piece => add(piece.text()))
   }) catch e {
     fail Failure { exit_code: 3, message: "couldn't write the picture: {e}" }
   }

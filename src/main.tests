@@ -61,3 +61,13 @@ test "the maze is never overwritten" with scenarios {
     expect read_file("maze") == muddy_maze
   })
 }
+
+test "--tick and --pause set the pace" with scenarios {
+  with_tool(() => {
+    expect run_command("maze").stdout.contains("begin='400ms' end='6800ms'")
+    expect run_command("maze --tick 1s --pause 2m").stdout.contains("begin='1000ms' end='122000ms'")
+    for wrong in ["--tick 0s", "--tick 2h", "--pause -1s", "--pause 2h"] {
+      expect run_command("maze {wrong}").exit_code == 2
+    }
+  })
+}

@@ -4,13 +4,15 @@ import ./art
 import ./layout { Layout, margin }
 import ./maps
 import ./panel
+import ./pause
 import ./race { Lane, Race }
 import ./search { Entry, Place }
-import ./timeline { Tick, Timeline }
+import ./timeline { PauseTime, Tick, TickTime, Timeline }
 import ./wording
 
-pub fn draw<E>(race: Race, timeline: Timeline, put: fn(Html) fails E) {
+pub fn draw<E>(race: Race, tick_time: TickTime, pause_time: PauseTime, put: fn(Html) fails E) {
   layout = Layout(race)
+  timeline = Timeline { tick_time, pause_time, paused_tick: race.first_disagreement() }
   (width, height) = (layout.width(), layout.height(race.lanes.size))
   put("""
     <svg xmlns="http://www.w3.org/2000/svg" viewBox="0 0 {width} {height}">
@@ -32,10 +34,15 @@ pub fn draw<E>(race: Race, timeline: Timeline, put: fn(Html) fails E) {
 
       """)
     draw_lane(lane, race, layout, timeline, put)
+    if timeline.paused_tick is some(tick) {
+      put(timeline.during(tick, pause.spotlight(race, lane, tick, layout)))
+    }
+
     draw_panel(lane, race, layout, timeline, put)
     put("</g>\n")
   }
 
+  if timeline.paused_tick is some(tick) { put(timeline.during(tick, pause.banner(race, layout))) }
   put("</svg>\n")
 }
 
@@ -67,8 +74,8 @@ fn draw_lane<E>(lane: Lane, race: Race, layout: Layout, timeline: Timeline, put:
     put(timeline.onward(index + 1, maps.trodden(turn.taken.place, came_from, race.maze, layout)))
   }
 
-  draw_frontier(lane, layout, timeline, put)
   put("{maps.landmarks(race.maze, layout)}\n")
+  draw_frontier(lane, layout, timeline, put)
   for index, turn in lane.turns {
     put(timeline.during(index + 1, art.sprite(:cow, layout.corner(turn.taken.place))))
   }

@@ -5,7 +5,7 @@ import ./search { Search }
 
 fn drawn(it: Race) -> Text {
   var svg = ""
-  draw(it, Timeline { tick_time: 100ms }, piece => svg.add(piece.text()))
+  draw(it, 100ms, 1s, piece => svg.add(piece.text()))
   svg
 }
 
@@ -78,7 +78,10 @@ test "each frame shows what a search has at that tick" (
     var search = Search(it.maze, lane.method, bites), ms = 0
     while not search.is_finished() {
       shown = frame(all, ms)
-      expect frame(all, ms + 99) == shown
+      is_paused = it.first_disagreement() == search.taken.size + 1
+      length = if is_paused { 1100 } else { 100 }
+      expect frame(all, ms + length - 1) == shown
+      expect shown.contains("class='reason'") == is_paused
       waiting = search.waiting.map(entry => entry.place)
       expect_list(shown, search)
       _ = search.tick()
@@ -86,7 +89,7 @@ test "each frame shows what a search has at that tick" (
       expect is_just_at(shown, "waiting", waiting[1..], layout)
       expect is_just_at(shown, "trodden", search.taken.map(entry => entry.place), layout)
       expect not shown.contains("outcome")
-      ms += 100
+      ms += length
     }
 
     last = frame(all, ms)
@@ -125,5 +128,27 @@ test "an unreachable goal has no route, and says so" {
 test "a square is marked as new for one tick" {
   it = race.run(maze.parse("...\n.S.\n..G"), 0)
   all = lane_pieces(drawn(it), it.lanes[0])
-  expect [0, 100, 200, 300].map(ms => frame(all, ms).count(">new<")) == [0, 3, 2, 1]
+  expect [0, 100, 200, 1300].map(ms => frame(all, ms).count(">new<")) == [0, 3, 2, 1]
 }
+
+test "the whole picture holds still at the first disagreement, and says why" {
+  all = pieces(svg_of("S9G\n...", 0))
+  paused = frame(all, 100)
+  expect paused == frame(all, 1199)
+  expect paused.contains("Tick 2 of 5") and frame(all, 1200).contains("Tick 3 of 5")
+  expect paused.contains(
+    ">Paused. They first disagree at tick 2: Breadth-first takes B1, Dijkstra takes A2"
+  )
+  expect paused.contains("B1 before A2: it joined the list first")
+  expect paused.contains("A2 before B1: 1 beats 9") and paused.contains("A2 before B1: 4 beats 10")
+  expect not frame(all, each(99, 1200)).contains("Paused")
+}
+
+test "the pause says how a tie was broken" {
+  svg = svg_of("S..\n...\n..G", 0)
+  expect svg.contains("A2 before C1: 1 beats 2")
+  expect svg.contains("C1 before A2: tied at 4, but nearer the goal")
+  expect svg_of("G.S..", 0).contains("D1 before B1: tied at 1, but it joined first")
+}
+
+test "searches that never disagree never pause" { expect not svg_of("S.G", 0).contains("Paused") }

@@ -10,6 +10,8 @@ svg { font: 14px "Liberation Sans", Arial, Helvetica, sans-serif; fill: #33302a 
 .heading { font-size: 12px; fill: #6b6455 }
 .taken { font-weight: bold; fill: #fff }
 .new { font-size: 12px; fill: currentColor }
+.banner { font-size: 16px; font-weight: bold }
+.reason { font-size: 15px; font-weight: bold; text-anchor: end }
 .right { text-anchor: end }
 .layer, .list { font-size: 13px; font-weight: bold }
 .axis { font-size: 10px; fill: #6b6455 }

@@ -2,14 +2,22 @@
 import markup
 
 pub type TickTime = Duration where 1ms <= it <= 1h, "must be from 1ms to 1h"
+pub type PauseTime = Duration where 0ms <= it <= 1h, "must be from 0s to 1h"
 
 // Ticks count from 1.
 pub type Tick = Int where it >= 1
 
-pub data Timeline { tick_time: TickTime }
+pub data Timeline {
+  tick_time: TickTime,
+  pause_time: PauseTime,
+  paused_tick: Int?,  // This tick lasts longer than the others, by pause_time.
+}
 
 // In milliseconds from the start of the animation.
-pub fn Timeline.start_of(self, tick: Tick) -> Int { (tick - 1) * @tick_time.ms() }
+pub fn Timeline.start_of(self, tick: Tick) -> Int {
+  is_after_pause = @paused_tick is some(paused) and tick > paused
+  (tick - 1) * @tick_time.ms() + if is_after_pause { @pause_time.ms() } else { 0 }
+}
 
 type Display = shown | hidden
 

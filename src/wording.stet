@@ -16,6 +16,29 @@ pub table rule(method: Method) -> Str {
   :a_star        => "takes the lowest cost so far + steps left, if nothing were in the way"
 }
 
+// Says why a search takes its square at this tick. It's compared with another search's choice if
+// that's in view on its list, and otherwise with the next in line.
+pub fn reason(race: Race, lane: Lane, tick: Int) -> Text {
+  turn = lane.turns[tick - 1]
+  taken = turn.taken
+  others = turn.front[1..]
+  rival = others.first_where(entry => race.lanes.any(other => other.choice(tick) == entry.place))
+    else others.first()
+    else return "{place(taken.place)} is all that's waiting"
+
+  why = if lane.method is :breadth_first {
+    "it joined the list first"
+  } else if taken.rank() < rival.rank() {
+    "{taken.rank()} beats {rival.rank()}"
+  } else if taken.estimate < rival.estimate {
+    "tied at {taken.rank()}, but nearer the goal"
+  } else {
+    "tied at {taken.rank()}, but it joined first"
+  }
+
+  "{place(taken.place)} before {place(rival.place)}: {why}"
+}
+
 fn outcome(lane: Lane) -> Text {
   after = "after {ticks(lane.turns.size)}"
   route = lane.route else return "unreachable, {after}"
