@@ -1,6 +1,9 @@
 // One search, which takes a square at a time. The three methods differ only in how they rank the
 // squares that are waiting.
-import ./maze { Ground, Maze, Square }
+part proofs/trail
+
+import ./maze { Maze, Square }
+import ./rules { bites_of, cost_of, end_of, is_corn, is_route, is_walk, price, touches }
 
 pub table Method | title: Str      | weighs_mud: Bool | looks_ahead: Bool {
   breadth_first  | "Breadth-first" | false            | false
@@ -39,6 +42,22 @@ pub type Search {
   pub readonly taken: List<Entry> = [],
   shortest: Map<Place, Int>,  // The least distance that each place has waited with.
 }
+  claim is_trail(@maze, @method, @taken)
+  claim every entry in @waiting { follows(@maze, @method, @taken, @taken.size, entry) }
+  claim every entry in @waiting { entry.place.bites <= @bites_allowed }
+  claim every entry in @taken { entry.place.bites <= @bites_allowed }
+
+// What a method tries to keep low.
+pub spec fn length_of(maze: Maze, method: Method, steps: [Square]) -> Int {
+  if method is :breadth_first { steps.size } else { cost_of(maze, steps) }
+}
+
+// The route can be walked with the bites that are allowed, and its cost and bites are its own.
+pub spec fn is_honest(maze: Maze, bites_allowed: Int, route: Route) -> Bool {
+  is_route(maze, bites_allowed, route.steps)
+    and route.cost == cost_of(maze, route.steps)
+    and route.bites == bites_of(maze, route.steps)
+}
 
 fn estimate_from(square: Square, maze: Maze, method: Method) -> Int {
   if method.looks_ahead { square.steps_to(maze.goal) } else { 0 }
@@ -69,9 +88,12 @@ pub fn Search.tick(edit self) -> List<Entry> {
   entry = @waiting.remove(0)
   @taken.push(entry)
   var joined = List<Entry>()
-  if @has_arrived() { return joined }
+  if entry.place.square == @maze.goal { return joined }
 
   for square in entry.place.square.neighbors() {
+    invariant every other in @waiting { follows(@maze, @method, @taken, @taken.size, other) }
+    invariant every other in @waiting { other.place.bites <= @bites_allowed }
+
     ground = @maze.ground(square) else continue
     bites = entry.place.bites + if ground is :corn { 1 } else { 0 }
     if bites > @bites_allowed { continue }
@@ -107,6 +129,8 @@ fn is_matched(shortest: Map<Place, Int>, place: Place, distance: Int) -> Bool {
 // Puts `entry` behind those that it ties with, which makes breadth-first's list a plain queue. If
 // its place was already waiting, by a longer way, the old entry goes.
 fn line_up(edit waiting: List<Entry>, entry: Entry) {
+  claim every other in waiting { other == entry or (old waiting).has(other) }
+
   waiting.retain(other => other.place != entry.place)
   position = waiting.find_where(other => entry.goes_before(other)) else waiting.size
   waiting.insert(position, entry)
@@ -114,17 +138,28 @@ fn line_up(edit waiting: List<Entry>, entry: Entry) {
 
 // Returns none if the search hasn't reached the goal.
 pub fn Search.route(self) -> Route? {
+  claim if result is some(route) { is_honest(@maze, @bites_allowed, route) }
+
   if not @has_arrived() { return none }
 
   var route = Route { steps: [], cost: 0, bites: 0 }, entry = @taken[@taken.size - 1]
+  spec var at = @taken.size - 1
   while entry.came_from is some(previous) {
+    invariant 0 <= at < @taken.size and entry == @taken[at]
+    invariant way_to(@taken, @taken.size - 1) == way_to(@taken, at) + route.steps.reversed()
+    invariant route.cost == cost_of(@maze, route.steps)
+    invariant route.bites == bites_of(@maze, route.steps)
+
     ground = @maze.ground(entry.place.square) else panic("only squares in the maze are taken")
     route.steps.push(entry.place.square)
     route.cost += ground.cost()
     if ground is :corn { route.bites += 1 }
     entry = @taken[previous]
+    spec at = previous
   }
 
   route.steps.reverse()
+  proof trail_is_walk(@maze, @method, @taken, @taken.size - 1)
+  prove route.steps == way_to(@taken, @taken.size - 1)
   route
 }
