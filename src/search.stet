@@ -1,6 +1,6 @@
 // One search, which takes a square at a time. The three methods differ only in how they rank the
 // squares that are waiting.
-part proofs/trail
+part proofs/trail, proofs/shortest
 
 import ./maze { Maze, Square }
 import ./rules { bites_of, cost_of, end_of, is_corn, is_route, is_walk, price, touches }
@@ -46,6 +46,19 @@ pub type Search {
   claim every entry in @waiting { follows(@maze, @method, @taken, @taken.size, entry) }
   claim every entry in @waiting { entry.place.bites <= @bites_allowed }
   claim every entry in @taken { entry.place.bites <= @bites_allowed }
+  claim is_in_order(@waiting)
+  claim every entry in @waiting {
+    entry.estimate == steps_left(@maze, @method, entry.place.square)
+  }
+  claim has_match(@shortest, @maze.start, 0, 0)
+  claim is_listed(@shortest, @waiting, @taken)
+  claim every index, entry in @taken {
+    if entry.place.square == @maze.goal {
+      index == @taken.size - 1 and every other in @waiting { rank_of(other) >= entry.distance }
+    } else {
+      is_explored(@maze, @method, @bites_allowed, @shortest, entry)
+    }
+  }
 
 // What a method tries to keep low.
 pub spec fn length_of(maze: Maze, method: Method, steps: [Square]) -> Int {
@@ -57,6 +70,16 @@ pub spec fn is_honest(maze: Maze, bites_allowed: Int, route: Route) -> Bool {
   is_route(maze, bites_allowed, route.steps)
     and route.cost == cost_of(maze, route.steps)
     and route.bites == bites_of(maze, route.steps)
+}
+
+// If there's any route at all, then one was found, and it's no longer.
+pub spec fn is_best(maze: Maze, method: Method, bites_allowed: Int, found: Route?) -> Bool {
+  every steps: List<Square> {
+    if is_route(maze, bites_allowed, steps) {
+      found is some(route)
+        and length_of(maze, method, route.steps) <= length_of(maze, method, steps)
+    }
+  }
 }
 
 fn estimate_from(square: Square, maze: Maze, method: Method) -> Int {
@@ -90,7 +113,19 @@ pub fn Search.tick(edit self) -> List<Entry> {
   var joined = List<Entry>()
   if entry.place.square == @maze.goal { return joined }
 
-  for square in entry.place.square.neighbors() {
+  neighbors = entry.place.square.neighbors()
+  for tried, square in neighbors {
+    invariant is_in_order(@waiting)
+    invariant every other in @waiting {
+      other.estimate == steps_left(@maze, @method, other.place.square)
+    }
+
+    invariant is_listed(@shortest, @waiting, @taken)
+    invariant is_no_worse(@shortest, old @shortest)
+    invariant every i in 0..tried {
+      has_tried(@maze, @method, @bites_allowed, @shortest, entry, neighbors[i])
+    }
+
     invariant every other in @waiting { follows(@maze, @method, @taken, @taken.size, other) }
     invariant every other in @waiting { other.place.bites <= @bites_allowed }
 
@@ -117,6 +152,8 @@ pub fn Search.tick(edit self) -> List<Entry> {
 
 // Whether a way to this square is already known that's no longer and uses no more bites.
 fn is_matched(shortest: Map<Place, Int>, place: Place, distance: Int) -> Bool {
+  claim result == has_match(shortest, place.square, place.bites, distance)
+
   for bites in 0..=place.bites {
     if shortest.get(Place { square: place.square, bites }) is some(known) and known <= distance {
       return true
@@ -130,6 +167,9 @@ fn is_matched(shortest: Map<Place, Int>, place: Place, distance: Int) -> Bool {
 // its place was already waiting, by a longer way, the old entry goes.
 fn line_up(edit waiting: List<Entry>, entry: Entry) {
   claim every other in waiting { other == entry or (old waiting).has(other) }
+  claim waiting.has(entry)
+  claim every other in old waiting { other.place == entry.place or waiting.has(other) }
+  claim if is_in_order(old waiting) { is_in_order(waiting) }
 
   waiting.retain(other => other.place != entry.place)
   position = waiting.find_where(other => entry.goes_before(other)) else waiting.size
@@ -139,8 +179,19 @@ fn line_up(edit waiting: List<Entry>, entry: Entry) {
 // Returns none if the search hasn't reached the goal.
 pub fn Search.route(self) -> Route? {
   claim if result is some(route) { is_honest(@maze, @bites_allowed, route) }
+  claim if @is_finished() { is_best(@maze, @method, @bites_allowed, result) }
 
-  if not @has_arrived() { return none }
+  if not @has_arrived() {
+    prove every steps: List<Square> {
+      if @waiting.is_empty() { not is_route(@maze, @bites_allowed, steps) }
+    } by {
+      if is_route(@maze, @bites_allowed, steps) {
+        no_shorter_route(self, length_of(@maze, @method, steps) + 1, steps)
+      }
+    }
+
+    return none
+  }
 
   var route = Route { steps: [], cost: 0, bites: 0 }, entry = @taken[@taken.size - 1]
   spec var at = @taken.size - 1
@@ -161,5 +212,12 @@ pub fn Search.route(self) -> Route? {
   route.steps.reverse()
   proof trail_is_walk(@maze, @method, @taken, @taken.size - 1)
   prove route.steps == way_to(@taken, @taken.size - 1)
+  spec distance = @taken[@taken.size - 1].distance
+  prove every steps: List<Square> {
+    if is_route(@maze, @bites_allowed, steps) { length_of(@maze, @method, steps) >= distance }
+  } by {
+    no_shorter_route(self, distance, steps)
+  }
+
   route
 }

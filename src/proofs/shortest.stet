@@ -1,0 +1,124 @@
+// Why no route is missed. Follow any allowed walk from the start: each part of it is matched by an
+// entry that was taken, until one is matched by an entry that's still waiting. That entry's rank is
+// no more than the whole walk's length, and the search took the goal ahead of it.
+part of search
+
+spec fn steps_left(maze: Maze, method: Method, square: Square) -> Int {
+  if method is not :a_star { return 0 }
+  (square.row - maze.goal.row).abs() + (square.column - maze.goal.column).abs()
+}
+
+spec fn rank_of(entry: Entry) -> Int { entry.distance + entry.estimate }
+
+spec fn is_in_order(waiting: [Entry]) -> Bool {
+  every i in 0..waiting.size {
+    every j in i..waiting.size { rank_of(waiting[i]) <= rank_of(waiting[j]) }
+  }
+}
+
+spec fn has_match(shortest: Map<Place, Int>, square: Square, bites: Int, distance: Int) -> Bool {
+  any place, known in shortest {
+    place.square == square and place.bites <= bites and known <= distance
+  }
+}
+
+spec fn is_no_worse(later: Map<Place, Int>, earlier: Map<Place, Int>) -> Bool {
+  every place, known in earlier { later.get(place) is some(now) and now <= known }
+}
+
+spec fn lists(entries: [Entry], place: Place, distance: Int) -> Bool {
+  any entry in entries { entry.place == place and entry.distance == distance }
+}
+
+spec fn is_listed(shortest: Map<Place, Int>, waiting: [Entry], taken: [Entry]) -> Bool {
+  every place, known in shortest { lists(waiting, place, known) or lists(taken, place, known) }
+}
+
+// The step from `entry` to `square` isn't allowed, or the search knows a way that's as good.
+spec fn has_tried(
+  maze: Maze,
+  method: Method,
+  allowed: Int,
+  shortest: Map<Place, Int>,
+  entry: Entry,
+  square: Square,
+) -> Bool {
+  bites = entry.place.bites + bites_at(maze, square)
+  maze.ground(square) is none
+    or bites > allowed
+    or has_match(shortest, square, bites, entry.distance + weight(maze, method, square))
+}
+
+spec fn is_explored(
+  maze: Maze,
+  method: Method,
+  allowed: Int,
+  shortest: Map<Place, Int>,
+  entry: Entry,
+) -> Bool {
+  every square: Square {
+    if touches(entry.place.square, square) {
+      has_tried(maze, method, allowed, shortest, entry, square)
+    }
+  }
+}
+
+// No entry that's waiting, and none that reached the goal, has a rank below `bound`.
+spec fn is_done_below(search: Search, bound: Int) -> Bool {
+  (every entry in search.waiting { rank_of(entry) >= bound })
+    and (every entry in search.taken {
+      if entry.place.square == search.maze.goal { entry.distance >= bound }
+    })
+}
+
+proof fn short_walks_were_taken(search: Search, bound: Int, steps: [Square]) {
+  require is_done_below(search, bound)
+  require is_walk(search.maze, steps), bites_of(search.maze, steps) <= search.bites_allowed
+  require length_of(search.maze, search.method, steps)
+      + steps_left(search.maze, search.method, end_of(search.maze, steps))
+    < bound
+  decreases steps.size
+
+  claim any entry in search.taken {
+    entry.place.square == end_of(search.maze, steps)
+      and entry.place.bites <= bites_of(search.maze, steps)
+      and entry.distance <= length_of(search.maze, search.method, steps)
+  }
+
+  (maze, method) = (search.maze, search.method)
+  if steps.last() is some(last) {
+    before = steps[..steps.size - 1]
+    prove steps == before + [last]
+    prove length_of(maze, method, steps)
+      == length_of(maze, method, before) + weight(maze, method, last)
+    prove bites_of(maze, steps) == bites_of(maze, before) + bites_at(maze, last)
+    prove steps_left(maze, method, end_of(maze, before)) <= steps_left(maze, method, last) + 1
+    short_walks_were_taken(search, bound, before)
+    if search.taken.first_where(
+      entry => entry.place.square == end_of(maze, before)
+        and entry.place.bites <= bites_of(maze, before)
+        and entry.distance <= length_of(maze, method, before)
+    ) is some(entry) {
+      prove entry.place.square != maze.goal
+      prove has_tried(maze, method, search.bites_allowed, search.shortest, entry, last)
+    }
+  }
+
+  prove has_match(
+    search.shortest,
+    end_of(maze, steps),
+    bites_of(maze, steps),
+    length_of(maze, method, steps),
+  )
+}
+
+// The goal can't be reached in less than `bound`.
+proof fn no_shorter_route(search: Search, bound: Int, steps: [Square]) {
+  require is_done_below(search, bound), is_route(search.maze, search.bites_allowed, steps)
+
+  claim length_of(search.maze, search.method, steps) >= bound
+
+  if length_of(search.maze, search.method, steps) < bound {
+    short_walks_were_taken(search, bound, steps)
+  }
+}
