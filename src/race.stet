@@ -1,6 +1,7 @@
 // The three searches side by side, recorded tick by tick.
-import ./maze { Maze }
-import ./search { Entry, Method, Place, Route, Search }
+import ./maze { Maze, Square }
+import ./rules { is_route }
+import ./search { Entry, Method, Place, Route, Search, is_best, is_honest }
 
 // How many entries of a waiting list are recorded at each tick.
 pub const front_size = 8
@@ -19,9 +20,24 @@ pub data Lane { method: Method, turns: List<Turn>, route: Route? }
 
 pub data Race { maze: Maze, bites_allowed: Size, lanes: List<Lane> }
 
+spec fn is_right(maze: Maze, bites_allowed: Int, lane: Lane) -> Bool {
+  is_best(maze, lane.method, bites_allowed, lane.route)
+    and if lane.route is some(route) { is_honest(maze, bites_allowed, route) } else { true }
+}
+
 fn run_lane(maze: Maze, method: Method, bites_allowed: Size) -> Lane {
+  claim result.method == method and is_right(maze, bites_allowed, result)
+  claim every turn in result.turns { turn.front.first() == turn.taken }
+
   var search = Search(maze, method, bites_allowed), turns = List<Turn>()
   while not search.is_finished() {
+    invariant identical(search.maze, maze)
+      and search.method == method
+      and search.bites_allowed == bites_allowed
+
+    // The turns record just what the search took.
+    invariant turns.map(turn => turn.taken) == search.taken
+
     taken = search.waiting[0]
     front = copy search.waiting.first_items(front_size)
     waiting_count = search.waiting.size
@@ -32,6 +48,9 @@ fn run_lane(maze: Maze, method: Method, bites_allowed: Size) -> Lane {
 }
 
 pub fn run(maze: Maze, bites_allowed: Size) -> Race {
+  claim result.lanes.map(lane => lane.method) == [:breadth_first, :dijkstra, :a_star]
+  claim every lane in result.lanes { is_right(maze, bites_allowed, lane) }
+
   Race {
     maze,
     bites_allowed,
@@ -39,10 +58,32 @@ pub fn run(maze: Maze, bites_allowed: Size) -> Race {
   }
 }
 
+// The spec's promises, in its own terms.
+pub proof fn dijkstra_and_a_star_cost_the_same(maze: Maze, bites_allowed: Size) {
+  claim run(maze, bites_allowed).lanes[1].route?.cost
+    == run(maze, bites_allowed).lanes[2].route?.cost
+}
+
+pub proof fn no_cow_overeats(maze: Maze, bites_allowed: Size) {
+  claim every lane in run(maze, bites_allowed).lanes {
+    if lane.route is some(route) {
+      route.steps.count(square => maze.ground(square) == :corn) <= bites_allowed
+    }
+  }
+}
+
+pub proof fn unreachable_means_no_route(maze: Maze, bites_allowed: Size) {
+  claim every lane in run(maze, bites_allowed).lanes {
+    (lane.route is none) == every steps: List<Square> { not is_route(maze, bites_allowed, steps) }
+  }
+}
+
 // Returns none at a tick where this search takes nothing.
 pub fn Lane.choice(self, tick: Int) -> Place? { @turns.get(tick - 1)?.taken.place }
 
 pub fn Race.last_tick(self) -> Int {
+  claim every lane in @lanes { lane.turns.size <= result }
+
   var last = 0
   for lane in @lanes { last = max(last, lane.turns.size) }
   last
@@ -60,9 +101,25 @@ pub fn Race.most_bites_used(self) -> Size {
   most
 }
 
+pub spec fn agree_at(lanes: [Lane], tick: Int) -> Bool {
+  every a in lanes {
+    every b in lanes {
+      a.turns.get(tick - 1)?.taken.place == b.turns.get(tick - 1)?.taken.place
+    }
+  }
+}
+
 // Returns the first tick at which the searches don't all take the same square in the same layer.
 pub fn Race.first_disagreement(self) -> Int? {
+  claim if result is some(first) {
+    not agree_at(@lanes, first) and every tick in 1..first { agree_at(@lanes, tick) }
+  } else {
+    every tick: Int { agree_at(@lanes, tick) }
+  }
+
   for tick in 1..=@last_tick() {
+    invariant every earlier in 1..tick { agree_at(@lanes, earlier) }
+
     if @lanes.any(lane => lane.choice(tick) != @lanes[0].choice(tick)) { return tick }
   }
 

@@ -82,6 +82,10 @@ pub spec fn is_best(maze: Maze, method: Method, bites_allowed: Int, found: Route
   }
 }
 
+pub spec fn is_waiting(waiting: [Entry], place: Place) -> Bool {
+  any entry in waiting { entry.place == place }
+}
+
 fn estimate_from(square: Square, maze: Maze, method: Method) -> Int {
   if method.looks_ahead { square.steps_to(maze.goal) } else { 0 }
 }
@@ -108,6 +112,11 @@ pub fn Search.is_finished(self) -> Bool { @has_arrived() or @waiting.is_empty() 
 pub fn Search.tick(edit self) -> List<Entry> {
   require not @is_finished()
 
+  // Exactly one entry is taken, and leaves the list. Every other place goes on waiting.
+  claim @taken == old @taken + [old @waiting[0]]
+  claim every other in (old @waiting)[1..] { is_waiting(@waiting, other.place) }
+  claim every other in @waiting { (old @waiting)[1..].has(other) or result.has(other) }
+
   entry = @waiting.remove(0)
   @taken.push(entry)
   var joined = List<Entry>()
@@ -115,6 +124,8 @@ pub fn Search.tick(edit self) -> List<Entry> {
 
   neighbors = entry.place.square.neighbors()
   for tried, square in neighbors {
+    invariant every other in (old @waiting)[1..] { is_waiting(@waiting, other.place) }
+    invariant every other in @waiting { (old @waiting)[1..].has(other) or joined.has(other) }
     invariant is_in_order(@waiting)
     invariant every other in @waiting {
       other.estimate == steps_left(@maze, @method, other.place.square)

@@ -19,6 +19,16 @@ pub fn Timeline.start_of(self, tick: Tick) -> Int {
   (tick - 1) * @tick_time.ms() + if is_after_pause { @pause_time.ms() } else { 0 }
 }
 
+// No tick is skipped, and only the paused one is longer than the others.
+pub proof fn only_the_pause_is_longer(timeline: Timeline, tick: Tick) {
+  require tick < Int.max_value()
+
+  claim timeline.start_of(tick + 1) > timeline.start_of(tick)
+  claim timeline.start_of(tick + 1) - timeline.start_of(tick)
+    == timeline.tick_time.ms()
+      + if timeline.paused_tick == tick { timeline.pause_time.ms() } else { 0 }
+}
+
 type Display = shown | hidden
 
 // An Html template takes no values in <set>. Only numbers and fixed words go into this one.
