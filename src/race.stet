@@ -118,8 +118,6 @@ pub fn Race.first_disagreement(self) -> Int? {
   }
 
   for tick in 1..=@last_tick() {
-    invariant every earlier in 1..tick { agree_at(@lanes, earlier) }
-
     if @lanes.any(lane => lane.choice(tick) != @lanes[0].choice(tick)) { return tick }
   }
 

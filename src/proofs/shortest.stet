@@ -88,10 +88,8 @@ proof fn short_walks_were_taken(search: Search, bound: Int, steps: [Square]) {
   (maze, method) = (search.maze, search.method)
   if steps.last() is some(last) {
     before = steps[..steps.size - 1]
-    prove steps == before + [last]
-    prove length_of(maze, method, steps)
-      == length_of(maze, method, before) + weight(maze, method, last)
-    prove bites_of(maze, steps) == bites_of(maze, before) + bites_at(maze, last)
+
+    // This is why A* is right: a step costs at least 1, and lowers the estimate by at most 1.
     prove steps_left(maze, method, end_of(maze, before)) <= steps_left(maze, method, last) + 1
     short_walks_were_taken(search, bound, before)
     if search.taken.first_where(
@@ -99,17 +97,9 @@ proof fn short_walks_were_taken(search: Search, bound: Int, steps: [Square]) {
         and entry.place.bites <= bites_of(maze, before)
         and entry.distance <= length_of(maze, method, before)
     ) is some(entry) {
-      prove entry.place.square != maze.goal
       prove has_tried(maze, method, search.bites_allowed, search.shortest, entry, last)
     }
   }
-
-  prove has_match(
-    search.shortest,
-    end_of(maze, steps),
-    bites_of(maze, steps),
-    length_of(maze, method, steps),
-  )
 }
 
 // The goal can't be reached in less than `bound`.

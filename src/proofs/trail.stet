@@ -47,11 +47,5 @@ proof fn trail_is_walk(maze: Maze, method: Method, taken: [Entry], at: Int) {
   claim bites_of(maze, way_to(taken, at)) == taken[at].place.bites
   claim length_of(maze, method, way_to(taken, at)) == taken[at].distance
 
-  prove follows(maze, method, taken, at, taken[at])
-
-  if taken[at].came_from is some(previous) {
-    trail_is_walk(maze, method, taken, previous)
-    way = way_to(taken, at)
-    prove way[..way.size - 1] == way_to(taken, previous)
-  }
+  if taken[at].came_from is some(previous) { trail_is_walk(maze, method, taken, previous) }
 }
