@@ -2,7 +2,7 @@
 import cli
 import io
 import system
-import ./maze { Maze }
+import ./maze
 import ./picture
 import ./race
 import ./timeline { PauseTime, TickTime }
@@ -26,30 +26,40 @@ Options is cli.Cli {
 
 type Failure { exit_code: u8, message: Text }
 
-fn read_maze(path: Path?) -> Maze {
-  text = io.reader_or_stdin(path).read_all() catch e {
-    fail Failure { exit_code: 2, message: "{e}" }
-  }
-
-  maze.parse(text) catch mistake { fail Failure { exit_code: 1, message: mistake.message() } }
+// Returns the maze's text, and the file that it came from, unless that was a pipe or a terminal.
+fn read_input(path: Path?) -> (List<u8>, io.Stat?) {
+  if path is some(named) { return (io.reader(named).read_all(), io.stat(named)) }
+  redirected = io.open_stdin() else return (io.read_stdin(), none)
+  (redirected.read_all(), redirected.stat())
 }
 
-fn refuse_to_overwrite(maze_path: Path?, out_path: Path?) {
-  (some(input), some(output)) = (maze_path, out_path) else return
-  is_same = io.is_same_file(input, output) catch e { fail Failure { exit_code: 2, message: "{e}" } }
-  if is_same {
+fn refuse_to_overwrite(source: io.Stat?, out: Path?) {
+  (some(input), some(path)) = (source, out) else return
+  output = io.stat(path) catch e { fail write_failure(e) }
+  if output is some(existing) and existing.is_same_file(input) {
     fail Failure { exit_code: 2, message: "--out would overwrite the maze" }
   }
 }
 
+fn write_failure(e: io.Error) -> Failure {
+  Failure { exit_code: 3, message: "couldn't write the picture: {e}" }
+}
+
 fn run(options: Options) {
-  field = read_maze(options.maze?.path())
-  refuse_to_overwrite(options.maze?.path(), options.out?.path())
+  (text, source) = read_input(options.maze?.path()) catch e {
+    fail Failure { exit_code: 2, message: "{e}" }
+  }
+
+  field = maze.parse(text) catch mistake {
+    fail Failure { exit_code: 1, message: mistake.message() }
+  }
+
+  refuse_to_overwrite(source, options.out?.path())
   finished = race.run(field, options.bites)
   io.save_or_print(options.out?.path(), add => {
     picture.draw(finished, options.tick, options.pause, piece => add(piece.text()))
   }) catch e {
-    fail Failure { exit_code: 3, message: "couldn't write the picture: {e}" }
+    fail write_failure(e)
   }
 
   io.print_error(wording.summary(finished))

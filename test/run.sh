@@ -22,6 +22,20 @@ printf 'S9G\n.#.\n...\n' > maze
 expect_exit 0 "$PROGRAM" maze
 expect_text err 'Dijkstra:      cost 6,'
 
+# The maze is safe however it's named or passed in.
+cp maze original
+ln -s maze link
+for name in maze link; do
+  expect_exit 2 "$PROGRAM" maze -o "$name"
+  expect_text err 'would overwrite the maze'
+  expect_exit 2 "$PROGRAM" -o "$name" < maze
+  expect_text err 'would overwrite the maze'
+done
+cmp maze original
+
+expect_exit 0 "$PROGRAM" -o race.svg < maze
+cat maze | "$PROGRAM" 2> err | cmp - race.svg
+
 expect_exit 2 "$PROGRAM" missing
 expect_text err 'no such file or folder'
 
