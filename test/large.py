@@ -1,0 +1,39 @@
+#!/usr/bin/env python3
+"""Races through a maze far larger than a lesson needs, and checks the results against a textbook
+search of every pair of square and bites."""
+import heapq, os, random, re, subprocess
+
+SIDE, BITES = 100, 3
+random.seed(1)
+rows = [[random.choice("......###~~9") for _ in range(SIDE)] for _ in range(SIDE)]
+rows[0][0], rows[-1][-1] = "S", "G"
+
+
+def least(prices):
+    waiting, seen = [(0, 0, 0, 0)], set()
+    while True:
+        distance, row, column, bites = heapq.heappop(waiting)
+        if bites > BITES or (row, column, bites) in seen:
+            continue
+        if rows[row][column] == "G":
+            return distance
+        seen.add((row, column, bites))
+        for r, c in (row + 1, column), (row - 1, column), (row, column + 1), (row, column - 1):
+            if 0 <= r < SIDE and 0 <= c < SIDE:
+                symbol = rows[r][c]
+                step = (distance + prices.get(symbol, 1), r, c, bites + (symbol == "#"))
+                heapq.heappush(waiting, step)
+
+
+summary = subprocess.run(
+    [os.environ["PROGRAM"], "--bites", str(BITES)],
+    input="\n".join(map("".join, rows)), text=True, check=True, timeout=60,
+    stdout=subprocess.DEVNULL, stderr=subprocess.PIPE,
+).stderr
+breadth_first, dijkstra, a_star = (
+    [int(number) for number in found]
+    for found in re.findall(r"cost (\d+), (\d+) steps, (\d+) bites?", summary)
+)
+assert breadth_first[1] == least({}), summary
+assert dijkstra[0] == a_star[0] == least({"~": 5, "9": 9}), summary
+assert max(breadth_first[2], dijkstra[2], a_star[2]) <= BITES, summary
