@@ -21,3 +21,18 @@
 6. The maze's file is never overwritten.
 
 ## Other rules
+- A tick shows the moment of choice. The squares that a cow finds join her list at the next tick.
+- A search finishes when it takes the goal, in any layer, or when its list runs out. Its route and
+  result appear a tick later.
+- Neighbors are tried in the order right, down, left, up.
+- A*'s estimate is the rows plus the columns between a square and the goal.
+- A tie goes to the square that joined the list first, except that A* first prefers the lower
+  estimate.
+- When a shorter way is found to a square that's waiting in the same layer, it replaces the old one.
+- A list shows its first eight squares and counts the rest. The maps show all of them.
+- Layers are drawn up to the highest in which any search had a square waiting, which may be lower
+  than the bites allowed. A corn square belongs to the layer that counts its bite.
+- If the searches never disagree, there's no pause.
+- A viewer that can't animate shows the end of the race.
+- Blank lines, spaces at the end of a line and a byte-order mark are ignored in a maze.
+- `--tick` and `--pause` are rounded down to whole milliseconds.

@@ -1,3 +1,75 @@
 # cornrace
 
-Races breadth-first, Dijkstra and A* searches through a corn maze.
+Sets three cows loose in a corn maze, to teach route finding. One searches breadth-first, one by
+Dijkstra's method and one by A*. The command writes an animated SVG of the race, which plays in a
+web browser. Each search has a lane, with its waiting list and a map for each number of bites used.
+The race pauses at the first choice where the cows disagree, and says why each chose as she did.
+
+## Running it
+
+    stet build -o out/cornrace
+    out/cornrace mazes/farm.txt --bites 2 --out out/farm.svg
+
+Open out/farm.svg in a browser. It plays once and stays on the result, so reload it to play it
+again. The results also go to standard error:
+
+    Breadth-first: cost 30, 14 steps, 2 bites, after 114 ticks
+    Dijkstra:      cost 14, 14 steps, 2 bites, after 93 ticks
+    A*:            cost 14, 14 steps, 2 bites, after 27 ticks
+    They first disagree at tick 2: Breadth-first takes B3, Dijkstra takes A4, A* takes A2.
+
+With no files named, it reads standard input and prints the SVG. This goal is unreachable:
+
+    printf 'S.#.#.\n.9#.#G\n' | out/cornrace --bites 1 --tick 1s > out/stuck.svg
+
+| Option | Meaning | Default |
+|-|-|-|
+| `-b`, `--bites N` | how many walls a cow may eat through | 0 |
+| `-o`, `--out FILE` | where to save the SVG | print it |
+| `--tick TIME` | how long each tick is shown, from 1ms to 1h | 400ms |
+| `--pause TIME` | how much longer the first disagreement is shown, up to 1h | 6s |
+
+It exits with 0 when it has drawn a race, even to an unreachable goal, with 1 for a mistake in the
+maze, with 2 for a wrong option or an unreadable maze, and with 3 if it can't write the picture.
+
+## Writing a maze
+
+A maze is a rectangle of text, with a line for each row. Cows step right, down, left or up, and
+never off the edge, so it needs no border.
+
+    ...#....#...
+    .#.#.##.#.#G
+    S~~~~#..#.#.
+    .#~~~#.~~.#.
+    .#.#.#.~~##.
+    ...#...#....
+
+| Symbol | Square | Cost to step onto it |
+|-|-|-|
+| `S`, `G` | the start and the goal, one of each | 1 |
+| `.` or `1` | path | 1 |
+| `~` | mud | 5 |
+| `2` to `9` | mud | that number |
+| `#` | corn | 1, and a bite |
+
+Mazes of up to about 20 by 12 squares read best. There's no limit, but the SVG grows by some 4 KB a
+tick: 30 by 30 squares with 3 bites made 11 MB, which took Chromium about 15 seconds to open.
+
+## What's proved, and what's tested
+
+Proved, for every maze and number of bites, of searches that run to their end:
+- At each tick a search takes exactly one square, with the lowest rank on its waiting list. Every
+  other square goes on waiting.
+- A route leads from the start to the goal through neighboring squares, uses no more bites than
+  allowed, and has the cost and the bites that are recorded for it.
+- No allowed route is cheaper than Dijkstra's or A*'s, so their costs are equal. None has fewer
+  steps than breadth-first's.
+- A search ends without a route exactly when there's no allowed route.
+- The tick that's picked for the pause is the first at which the searches' choices differ, and
+  there's none only if they never do. On the clock, every other tick has the same length.
+
+Only tested:
+- That the searches end, and how they break ties.
+- Reading the maze and the options, and refusing to overwrite the maze.
+- The picture and the printed results, including that they show what the searches did and pause at
+  the picked tick. Generated races are played back frame by frame, and one is played in Chromium.
