@@ -70,6 +70,7 @@ Proved, for every maze and number of bites, of searches that run to their end:
 
 Only tested:
 - That the searches end, and how they break ties.
-- Reading the maze and the options, and refusing to overwrite the maze.
+- Reading the maze and the options, looking up what is on a square, and refusing to overwrite the
+  maze.
 - The picture and the printed results, including that they show what the searches did and pause at
   the picked tick. Generated races are played back frame by frame, and one is played in Chromium.
