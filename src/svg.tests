@@ -1,0 +1,74 @@
+// Reads an SVG back as a player would. It uses none of the code that draws one.
+
+// An element, with its position in the whole picture.
+pub data Shape {
+  kind: Text = "",  // The sprite that it uses, such as #cow, or else its class, or else its tag.
+  part: Text = "",  // The id of the nearest group around it that has one.
+  x: Int = 0,
+  y: Int = 0,
+  text: Text = "",  // With a bar between its spans.
+  tag: Text = "",   // All that's between its angle brackets.
+}
+
+pub fn Shape.attribute(self, name: Str) -> Text? {
+  rest = try @tag.cut_text(" {name}=\"").1
+  rest.cut('"').0
+}
+
+pub fn number(text: Str) -> Int { text.to_int() else panic("expected a whole number") }
+
+pub fn Shape.number(self, name: Str) -> Int {
+  number(@attribute(name) else panic("an attribute is missing"))
+}
+
+fn shape_in(parent: Shape, tag: Str) -> Shape {
+  var shape = Shape { x: parent.x, y: parent.y, tag: tag.replace("'", "\"") }
+  shape.kind = shape.attribute("href") else shape.attribute("class") else tag.cut(' ').0
+  shape.part = shape.attribute("id") else parent.part
+  (x, y) = if tag.starts_with("circle ") { ("cx", "cy") } else { ("x", "y") }
+  shape.x += number(shape.attribute(x) else "0")
+  shape.y += number(shape.attribute(y) else "0")
+  if tag.cut_text("translate(").1 is some(rest) {
+    offset = rest.cut(')').0.words().map(number)
+    shape.x += offset[0]
+    shape.y += offset[1]
+  }
+
+  shape
+}
+
+pub fn shapes(source: Str) -> List<Shape> {
+  var closed = List<Shape>(), open: List<Shape> = [Shape {}]
+  for piece in source.split('<') {
+    (tag, some(text)) = piece.cut('>') else continue
+    if not tag.starts_with("/") { open.push(shape_in(open[open.size - 1], tag)) }
+    if tag.starts_with("/") or tag.ends_with("/") {
+      shape = open.pop() else panic("a tag was closed twice")
+      if tag != "/tspan" { closed.push(shape) }
+    }
+
+    if text.is_blank() { continue }
+    edit holder = open.last_where(shape => shape.tag.starts_with("text ")) else continue
+    holder.text += if holder.text.is_empty() { text } else { "|{text}" }
+  }
+
+  expect open.size == 1
+  closed
+}
+
+pub fn in_part(all: [Shape], part: Str) -> List<Shape> { all.filter(shape => shape.part == part) }
+pub fn of_kind(all: [Shape], kind: Str) -> List<Shape> { all.filter(shape => shape.kind == kind) }
+
+pub fn only(all: [Shape], kind: Str) -> Shape {
+  found = of_kind(all, kind)
+  expect (kind, found.size) == (kind, 1)
+  found[0]
+}
+
+pub fn texts(all: [Shape], kind: Str) -> List<Text> { of_kind(all, kind).map(shape => shape.text) }
+
+test "a shape is moved by the groups around it" {
+  all = shapes(`<g id="a" transform="translate(1 2)"><text x='3'>b<tspan>c</tspan></text></g>`)
+  found = only(all, "text")
+  expect (found.part, found.x, found.y, found.text) == ("a", 4, 2, "b|c")
+}

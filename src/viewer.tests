@@ -1,0 +1,60 @@
+// Reads a race from its picture alone, as a student would. It never asks the layout where things
+// belong: a map is in the layer that its title names, and a mark is on the square that's under it.
+import ./maze { Square }
+import ./picture
+import ./race
+import ./samples { Lesson }
+import ./search { Method, Place }
+import ./svg { Shape, in_part, of_kind, only }
+
+pub data Area { x: Int, y: Int, width: Int, height: Int }
+
+pub fn area_of(rect: Shape) -> Area {
+  Area { x: rect.x, y: rect.y, width: rect.number("width"), height: rect.number("height") }
+}
+
+pub fn Area.has(self, x: Int, y: Int) -> Bool { @x <= x < @x + @width and @y <= y < @y + @height }
+
+pub data LayerMap { area: Area, title: Shape, bites: Size }
+
+pub data LaneView {
+  shapes: List<Shape>,
+  maps: List<LayerMap>,
+  cell: Int,  // The distance between the grid's lines.
+}
+
+pub fn drawn(lesson: Lesson) -> List<Shape> {
+  var source = ""
+  finished = race.run(maze.parse(lesson.text), lesson.bites)
+  picture.draw(finished, 100ms, 1s, piece => source.add(piece.text()))
+  svg.shapes(source)
+}
+
+pub fn LaneView.new(all: [Shape], method: Method) -> LaneView {
+  (field, shapes) = (in_part(all, "field"), in_part(all, method.name))
+  ground = area_of(only(field, "rect"))
+  grid = only(field, "path").attribute("d") else panic("the grid has no lines")
+  titles = of_kind(shapes, "layer")
+  maps = of_kind(shapes, "#field").map(map => {
+    title = titles.first_where(it => it.x == map.x and 0 < map.y - it.y < 30)
+      else panic("a map has no title")
+    bites = svg.number(title.text.cut(' ').0)
+    LayerMap { area: Area { ..ground, x: map.x, y: map.y }, title, bites }
+  })
+
+  LaneView { shapes, maps, cell: ground.width / (grid.count("v") - 1) }
+}
+
+// The square that has its top left corner here. There has to be exactly one.
+pub fn LaneView.place_at(self, x: Int, y: Int) -> Place {
+  expect @maps.count(map => map.area.has(x, y)) == 1
+  map = @maps.first_where(map => map.area.has(x, y)) else panic("there's one")
+  (across, down) = (x - map.area.x, y - map.area.y)
+  expect (across % @cell, down % @cell) == (0, 0)
+  Place { square: Square { row: down / @cell, column: across / @cell }, bites: map.bites }
+}
+
+// Where a sprite is, among these shapes.
+pub fn LaneView.places(self, shown: [Shape], sprite: Str) -> List<Place> {
+  of_kind(shown, sprite).map(shape => @place_at(shape.x, shape.y))
+}
