@@ -40,12 +40,24 @@ pub fn Ground.cost(self) -> Int {
 }
 
 pub type Maze { rows: List<List<Ground>>, pub readonly start: Square, pub readonly goal: Square }
+  claim every row in @rows { row.size == @rows[0].size }
+  claim is_path(@rows, @start) and is_path(@rows, @goal)
+
+spec fn is_path(rows: [List<Ground>], square: Square) -> Bool {
+  rows.get(square.row) is some(row) and row.get(square.column) == :path
+}
 
 pub fn Maze.height(self) -> Int { @rows.size }
 pub fn Maze.width(self) -> Int { @rows[0].size }
 
+pub spec fn Maze.has(self, square: Square) -> Bool {
+  0 <= square.row < @height() and 0 <= square.column < @width()
+}
+
 // Returns none for a square outside the maze.
 pub fn Maze.ground(self, square: Square) -> Ground? {
+  claim if @has(square) { result == @rows[square.row][square.column] } else { result is none }
+
   row = try @rows.get(square.row)
   row.get(square.column)
 }
@@ -88,9 +100,17 @@ pub fn parse(text: [u8]) -> Maze {
   var rows = List<List<Ground>>(), line_number = 0
   var start: Square? = none, goal: Square? = none
   for line in (text.strip_prefix(byte_order_mark) else text).split('\n') {
+    invariant every earlier in rows { earlier.size == rows[0].size }
+    invariant if start is some(square) { is_path(rows, square) }
+    invariant if goal is some(square) { is_path(rows, square) }
+
     line_number += 1
     var row = List<Ground>()
     for column, symbol in line.trim_end() {
+      invariant row.size == column
+      invariant if start is some(square) { is_path(rows + [row], square) }
+      invariant if goal is some(square) { is_path(rows + [row], square) }
+
       row.push(ground_of(symbol) else fail Mistake.unknown_symbol(line_number, column + 1))
       if symbol == 'S' {
         if start is not none { fail Mistake.second_start(line_number) }
