@@ -95,19 +95,66 @@ fn ground_of(symbol: u8) -> Ground? {
 
 const byte_order_mark: [u8] = [0xEF, 0xBB, 0xBF]
 
+// The table of symbols in README.md.
+spec fn stands_for(symbol: u8, ground: Ground) -> Bool {
+  match ground {
+    :path => symbol is '.' | '1' | 'S' | 'G'
+    :mud(cost) => Int(symbol) == Int('0') + cost or (symbol == '~' and cost == 5)
+    :corn => symbol == '#'
+  }
+}
+
+spec fn spells(line: [u8], row: [Ground]) -> Bool {
+  line.size == row.size and every i in 0..row.size { stands_for(line[i], row[i]) }
+}
+
+spec fn spell(lines: [[u8]], rows: [List<Ground>]) -> Bool {
+  lines.size == rows.size and every i in 0..rows.size { spells(lines[i], rows[i]) }
+}
+
+spec fn is_marked(lines: [[u8]], square: Square, symbol: u8) -> Bool {
+  lines.get(square.row) is some(line) and line.get(square.column) == symbol
+}
+
+spec fn without_blanks(lines: [[u8]]) -> [[u8]] {
+  lines.map(line => line.trim_end()).filter(line => line.size > 0)
+}
+
 // Reads one row from each line that isn't blank.
 pub fn parse(text: [u8]) -> Maze {
+  spec lines = (text.strip_prefix(byte_order_mark) else text).parts('\n')
+  claim if succeeds {
+    spell(without_blanks(lines), result.rows)
+      and is_marked(without_blanks(lines), result.start, 'S')
+      and is_marked(without_blanks(lines), result.goal, 'G')
+  }
+
   var rows = List<List<Ground>>(), line_number = 0
   var start: Square? = none, goal: Square? = none
   for line in (text.strip_prefix(byte_order_mark) else text).split('\n') {
     invariant every earlier in rows { earlier.size == rows[0].size }
     invariant if start is some(square) { is_path(rows, square) }
     invariant if goal is some(square) { is_path(rows, square) }
+    invariant 0 <= line_number <= lines.size and _rest.remaining() == lines[line_number..]
+    invariant spell(without_blanks(lines[..line_number]), rows)
+    invariant if start is some(square) {
+      is_marked(without_blanks(lines[..line_number]), square, 'S')
+    }
 
+    invariant if goal is some(square) {
+      is_marked(without_blanks(lines[..line_number]), square, 'G')
+    }
+
+    spec so_far = without_blanks(lines[..line_number]) + [line.trim_end()]
+    prove lines[..line_number + 1] == lines[..line_number] + [line]
+    prove without_blanks(lines[..line_number + 1])
+      == if line.trim_end().size > 0 { so_far } else { without_blanks(lines[..line_number]) }
     line_number += 1
     var row = List<Ground>()
     for column, symbol in line.trim_end() {
-      invariant row.size == column
+      invariant spells(line.trim_end()[..column], row)
+      invariant if start is some(square) { is_marked(so_far, square, 'S') }
+      invariant if goal is some(square) { is_marked(so_far, square, 'G') }
       invariant if start is some(square) { is_path(rows + [row], square) }
       invariant if goal is some(square) { is_path(rows + [row], square) }
 
