@@ -78,3 +78,46 @@ pub fn Layout.center(self, place: Place) -> Point {
   corner = @corner(place)
   Point { x: corner.x + @cell / 2, y: corner.y + @cell / 2 }
 }
+
+// No square is drawn over another, in its own layer or any other.
+pub proof fn squares_never_overlap(race: Race, a: Place, b: Place) {
+  require race.maze.has(a.square), race.maze.has(b.square), a != b
+  require max(a.bites, b.bites) <= race.most_bites_used()
+
+  layout = Layout(race)
+  (first, second) = (layout.corner(a), layout.corner(b))
+  claim layout.cell > 0
+  claim (first.x - second.x).abs() >= layout.cell or (first.y - second.y).abs() >= layout.cell
+
+  across = layout.maps_across
+  cells_are_apart(
+    layout.cell,
+    race.maze.width(),
+    layout.map_width,
+    (a.bites % across, a.square.column),
+    (b.bites % across, b.square.column),
+  )
+  cells_are_apart(
+    layout.cell,
+    race.maze.height(),
+    layout.map_height,
+    (a.bites / across, a.square.row),
+    (b.bites / across, b.square.row),
+  )
+}
+
+// Along one axis, a position is a map and a cell in it.
+proof fn cells_are_apart(cell: Int, count: Int, map_size: Int, a: (Int, Int), b: (Int, Int)) {
+  require cell > 0, map_size >= cell * count, 0 <= a.1 < count, 0 <= b.1 < count
+
+  claim a == b or ((a.0 * map_size + a.1 * cell) - (b.0 * map_size + b.1 * cell)).abs() >= cell
+}
+
+// Every square is inside its lane, below the title and to the left of the waiting list.
+pub proof fn squares_stay_in_their_lane(race: Race, place: Place) {
+  require race.maze.has(place.square), place.bites <= race.most_bites_used()
+
+  layout = Layout(race)
+  claim 0 <= layout.corner(place).x <= layout.list_corner().x - layout.cell
+  claim lane_title_height <= layout.corner(place).y <= layout.lane_height() - layout.cell
+}

@@ -91,6 +91,12 @@ pub fn Race.last_tick(self) -> Int {
 
 // The highest layer in which any search had a square waiting.
 pub fn Race.most_bites_used(self) -> Size {
+  claim every lane in @lanes {
+    every turn in lane.turns {
+      every entry in turn.joined { entry.place.bites <= result }
+    }
+  }
+
   var most: Size = 0
   for lane in @lanes {
     for turn in lane.turns {
