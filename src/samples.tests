@@ -29,6 +29,12 @@ pub fn Lesson.symbol(self, square: Square) -> u8? {
   line.get(square.column)
 }
 
+pub table cost_of(symbol: u8) -> Int {
+  '2'..='9' => Int(symbol - '0')
+  '~'       => 5
+  else      => 1
+}
+
 pub fn Lesson.find(self, symbol: u8) -> Square {
   for row, line in @text.lines() {
     if line.bytes.find(symbol) is some(column) { return Square { row, column } }

@@ -48,7 +48,7 @@ pub fn shapes(source: Str) -> List<Shape> {
     }
 
     if text.is_blank() { continue }
-    edit holder = open.last_where(shape => shape.tag.starts_with("text ")) else continue
+    edit holder = open.last_where(shape => not shape.tag.starts_with("tspan")) else continue
     holder.text += if holder.text.is_empty() { text } else { "|{text}" }
   }
 

@@ -54,6 +54,25 @@ pub fn LaneView.place_at(self, x: Int, y: Int) -> Place {
   Place { square: Square { row: down / @cell, column: across / @cell }, bites: map.bites }
 }
 
+pub fn LaneView.place_around(self, x: Int, y: Int) -> Place {
+  @place_at(x - @cell / 2, y - @cell / 2)
+}
+
+// The squares that each unbroken stroke of a path joins. Of a curve, it's just the two ends.
+pub fn LaneView.strokes(self, path: Shape) -> List<List<Place>> {
+  commands = path.attribute("d") else panic("that isn't a path")
+  commands.replace("Q", "L").split('M').list()[1..].map(stroke => stroke.split('L').map(point => {
+    numbers = point.words().map(svg.number)
+    @place_around(path.x + numbers[numbers.size - 2], path.y + numbers[numbers.size - 1])
+  }))
+}
+
+// The three lines of the result.
+pub fn LaneView.card(self) -> List<Text> {
+  top = @shapes.find(only(@shapes, "outcome")) else panic("there's one")
+  @shapes[top..top + 3].map(shape => shape.text)
+}
+
 // Where a sprite is, among these shapes.
 pub fn LaneView.places(self, shown: [Shape], sprite: Str) -> List<Place> {
   of_kind(shown, sprite).map(shape => @place_at(shape.x, shape.y))
