@@ -1,4 +1,5 @@
-import ./samples { FewBites, Side, random_maze }
+import ./model
+import ./samples { FewBites, Lesson, Side, hard_lessons, random_lesson, random_maze }
 
 fn choices(lane: Lane) -> Text {
   lane.turns.map(turn => turn.taken.place.square.name()).join(" ")
@@ -41,3 +42,23 @@ test "each turn takes one waiting square" (seed: u32, width: Side, height: Side,
     expect lane.route is not none or waiting.is_empty()
   }
 }
+
+fn expect_same_as_model(lesson: Lesson) {
+  race = run(maze.parse(lesson.text), lesson.bites)
+  runs = Method.all.map(method => model.run(lesson, method))
+  expect race.first_disagreement() == model.first_disagreement(runs)
+  for index, lane in race.lanes {
+    lists = runs[index].lists
+    expect lane.turns.map(turn => turn.waiting_count) == lists.map(list => list.size)
+    for at, turn in lane.turns {
+      expect turn.front.map(entry => (entry.place, entry.distance, entry.estimate))
+        == lists[at].first_items(8).map(way => (way.place, way.distance, way.left))
+    }
+  }
+}
+
+test "each turn is the one that a plain search takes" (seed: u32) {
+  expect_same_as_model(random_lesson(seed))
+}
+
+test "a hard lesson's turns are a plain search's" { expect_same_as_model(each(hard_lessons())) }
