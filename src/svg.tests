@@ -8,7 +8,12 @@ pub data Shape {
   y: Int = 0,
   text: Text = "",  // With a bar between its spans.
   tag: Text = "",   // All that's between its angle brackets.
+  is_displayed: Bool = true,
+  change: Change? = none,
 }
+
+// What a <set> does to the group that it begins, between two times in milliseconds.
+pub data Change { begin: Int, end: Int, is_displayed: Bool }
 
 pub fn Shape.attribute(self, name: Str) -> Text? {
   rest = try @tag.cut_text(" {name}=\"").1
@@ -22,7 +27,8 @@ pub fn Shape.number(self, name: Str) -> Int {
 }
 
 fn shape_in(parent: Shape, tag: Str) -> Shape {
-  var shape = Shape { x: parent.x, y: parent.y, tag: tag.replace("'", "\"") }
+  var shape = Shape { ..parent, text: "", tag: tag.replace("'", "\"") }
+  if shape.attribute("display") == "none" { shape.is_displayed = false }
   shape.kind = shape.attribute("href") else shape.attribute("class") else tag.cut(' ').0
   shape.part = shape.attribute("id") else parent.part
   (x, y) = if tag.starts_with("circle ") { ("cx", "cy") } else { ("x", "y") }
@@ -37,6 +43,15 @@ fn shape_in(parent: Shape, tag: Str) -> Shape {
   shape
 }
 
+fn change_of(set: Shape) -> Change {
+  expect set.attribute("attributeName") == "display" and set.change is none
+  times = ["begin", "end"].map(name => {
+    number(set.attribute(name)?.strip_suffix("ms") else panic("expected a time in ms"))
+  })
+
+  Change { begin: times[0], end: times[1], is_displayed: set.attribute("to") != "none" }
+}
+
 pub fn shapes(source: Str) -> List<Shape> {
   var closed = List<Shape>(), open: List<Shape> = [Shape {}]
   for piece in source.split('<') {
@@ -44,7 +59,11 @@ pub fn shapes(source: Str) -> List<Shape> {
     if not tag.starts_with("/") { open.push(shape_in(open[open.size - 1], tag)) }
     if tag.starts_with("/") or tag.ends_with("/") {
       shape = open.pop() else panic("a tag was closed twice")
-      if tag != "/tspan" { closed.push(shape) }
+      if shape.kind == "set" {
+        open[open.size - 1].change = change_of(shape)
+      } else if tag != "/tspan" {
+        closed.push(shape)
+      }
     }
 
     if text.is_blank() { continue }
@@ -54,6 +73,13 @@ pub fn shapes(source: Str) -> List<Shape> {
 
   expect open.size == 1
   closed
+}
+
+pub fn frame(all: [Shape], ms: Int) -> List<Shape> {
+  all.filter(shape => match shape.change {
+    some(change) if change.begin <= ms < change.end => change.is_displayed
+    else => shape.is_displayed
+  })
 }
 
 pub fn in_part(all: [Shape], part: Str) -> List<Shape> { all.filter(shape => shape.part == part) }

@@ -23,12 +23,15 @@ pub data LaneView {
   cell: Int,  // The distance between the grid's lines.
 }
 
-pub fn drawn(lesson: Lesson) -> List<Shape> {
+// Each tick lasts 100 ms, and the pause 1,000 more.
+pub fn source_of(lesson: Lesson) -> Text {
   var source = ""
   finished = race.run(maze.parse(lesson.text), lesson.bites)
   picture.draw(finished, 100ms, 1s, piece => source.add(piece.text()))
-  svg.shapes(source)
+  source
 }
+
+pub fn drawn(lesson: Lesson) -> List<Shape> { svg.shapes(source_of(lesson)) }
 
 pub fn LaneView.new(all: [Shape], method: Method) -> LaneView {
   (field, shapes) = (in_part(all, "field"), in_part(all, method.name))
