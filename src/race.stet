@@ -1,7 +1,7 @@
 // The three searches side by side, recorded tick by tick.
 import ./maze { Maze, Square }
 import ./rules { is_route }
-import ./search { Entry, Method, Place, Route, Search, is_best, is_honest }
+import ./search { Entry, Method, Place, Route, Search, is_best, is_honest, place_count }
 
 // How many entries of a waiting list are recorded at each tick.
 pub const front_size = 8
@@ -25,12 +25,20 @@ spec fn is_right(maze: Maze, bites_allowed: Int, lane: Lane) -> Bool {
     and if lane.route is some(route) { is_honest(maze, bites_allowed, route) } else { true }
 }
 
+spec fn takes_each_place_once(maze: Maze, bites_allowed: Int, lane: Lane) -> Bool {
+  lane.turns.all_distinct(turn => turn.taken.place)
+    and lane.turns.size <= place_count(maze, bites_allowed)
+}
+
 fn run_lane(maze: Maze, method: Method, bites_allowed: Size) -> Lane {
   claim result.method == method and is_right(maze, bites_allowed, result)
   claim every turn in result.turns { turn.front.first() == turn.taken }
+  claim takes_each_place_once(maze, bites_allowed, result)
 
   var search = Search(maze, method, bites_allowed), turns = List<Turn>()
   while not search.is_finished() {
+    decreases place_count(maze, bites_allowed) - search.taken.size
+    invariant search.taken.size <= place_count(maze, bites_allowed)
     invariant identical(search.maze, maze)
       and search.method == method
       and search.bites_allowed == bites_allowed
@@ -50,6 +58,8 @@ fn run_lane(maze: Maze, method: Method, bites_allowed: Size) -> Lane {
 pub fn run(maze: Maze, bites_allowed: Size) -> Race {
   claim result.lanes.map(lane => lane.method) == [:breadth_first, :dijkstra, :a_star]
   claim every lane in result.lanes { is_right(maze, bites_allowed, lane) }
+  claim every lane in result.lanes { takes_each_place_once(maze, bites_allowed, lane) }
+  claim terminates
 
   Race {
     maze,

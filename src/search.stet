@@ -1,6 +1,6 @@
 // One search, which takes a square at a time. The three methods differ only in how they rank the
 // squares that are waiting.
-part proofs/trail, proofs/shortest
+part proofs/trail, proofs/shortest, proofs/ending
 
 import ./maze { Maze, Square }
 import ./rules { bites_of, cost_of, end_of, is_corn, is_route, is_walk, price, touches }
@@ -59,6 +59,21 @@ pub type Search {
       is_explored(@maze, @method, @bites_allowed, @shortest, entry)
     }
   }
+  claim are_recorded(@shortest, @waiting) and are_recorded(@shortest, @taken)
+  claim has_no_repeats(@waiting) and has_no_repeats(@taken)
+  claim every entry in @taken {
+    entry.estimate == steps_left(@maze, @method, entry.place.square)
+  }
+  claim every entry in @taken {
+    every other in @waiting {
+      entry.place != other.place and rank_of(entry) <= rank_of(other)
+    }
+  }
+
+// How many squares there are in all the layers that are allowed.
+pub spec fn place_count(maze: Maze, bites_allowed: Int) -> Int {
+  (bites_allowed + 1) * maze.height() * maze.width()
+}
 
 // What a method tries to keep low.
 pub spec fn length_of(maze: Maze, method: Method, steps: [Square]) -> Int {
@@ -116,9 +131,12 @@ pub fn Search.tick(edit self) -> List<Entry> {
   claim @taken == old @taken + [old @waiting[0]]
   claim every other in (old @waiting)[1..] { is_waiting(@waiting, other.place) }
   claim every other in @waiting { (old @waiting)[1..].has(other) or result.has(other) }
+  claim @taken.size <= place_count(@maze, @bites_allowed)
 
   entry = @waiting.remove(0)
   @taken.push(entry)
+  proof places_run_out(@maze, @bites_allowed, @taken)
+  prove every earlier in @taken { rank_of(earlier) <= rank_of(entry) }
   var joined = List<Entry>()
   if entry.place.square == @maze.goal { return joined }
 
@@ -140,6 +158,13 @@ pub fn Search.tick(edit self) -> List<Entry> {
     invariant every other in @waiting { follows(@maze, @method, @taken, @taken.size, other) }
     invariant every other in @waiting { other.place.bites <= @bites_allowed }
 
+    invariant are_recorded(@shortest, @waiting) and are_recorded(@shortest, @taken)
+    invariant has_no_repeats(@waiting)
+    invariant every other in @waiting { rank_of(entry) <= rank_of(other) }
+    invariant every earlier in @taken {
+      every other in @waiting { earlier.place != other.place }
+    }
+
     ground = @maze.ground(square) else continue
     bites = entry.place.bites + if ground is :corn { 1 } else { 0 }
     if bites > @bites_allowed { continue }
@@ -153,6 +178,8 @@ pub fn Search.tick(edit self) -> List<Entry> {
 
     if is_matched(@shortest, next.place, next.distance) { continue }
 
+    prove rank_of(entry) <= rank_of(next)
+    prove every earlier in @taken { earlier.place != next.place }
     @shortest[next.place] = next.distance
     line_up(edit @waiting, next)
     joined.push(next)
@@ -181,6 +208,7 @@ fn line_up(edit waiting: List<Entry>, entry: Entry) {
   claim waiting.has(entry)
   claim every other in old waiting { other.place == entry.place or waiting.has(other) }
   claim if is_in_order(old waiting) { is_in_order(waiting) }
+  claim if has_no_repeats(old waiting) { has_no_repeats(waiting) }
 
   waiting.retain(other => other.place != entry.place)
   position = waiting.find_where(other => entry.goes_before(other)) else waiting.size
@@ -207,6 +235,7 @@ pub fn Search.route(self) -> Route? {
   var route = Route { steps: [], cost: 0, bites: 0 }, entry = @taken[@taken.size - 1]
   spec var at = @taken.size - 1
   while entry.came_from is some(previous) {
+    decreases at
     invariant 0 <= at < @taken.size and entry == @taken[at]
     invariant way_to(@taken, @taken.size - 1) == way_to(@taken, at) + route.steps.reversed()
     invariant route.cost == cost_of(@maze, route.steps)
