@@ -4,9 +4,11 @@
 - **Does eating corn cost anything but a bite?** The spec doesn't say. Here it costs 1, like a step
   on a path.
 - **Is a square searched again in every layer?** Here it joins a layer's waiting list only if that
-  beats every way to it that the search knows with as few bites or fewer. So no cow eats one wall
-  twice, and a layer shows just where its extra bite helps. A textbook that searches every pair of
-  square and bites finds the same costs, in more ticks.
+  beats every way to it that the search knows at that moment with as few bites or fewer. It stays
+  there even if a way that's as short, with fewer bites, turns up later. So a layer can show squares
+  where its extra bite doesn't help: on mazes/farm.txt with 2 bites, at tick 23, breadth-first takes
+  B6 with 2 bites while B6 waits with 1 and with 0, all at 4 steps. A textbook that searches every
+  pair of square and bites finds the same costs.
 - **Who has to disagree?** The race pauses once, at the first tick where the three searches don't
   all take the same square in the same layer. It doesn't pause again when the other two part.
 
@@ -19,6 +21,9 @@
 4. The goal is shown as unreachable if no allowed route reaches it, and only then.
 5. The race pauses at the first choice where the searches disagree, and nowhere else.
 6. The maze's file is never overwritten.
+7. Every search ends, and takes no square twice in one layer.
+8. A square joins a layer's list only by a shorter way than each that's already known with as few
+   bites or fewer.
 
 ## Other rules
 - A tick shows the moment of choice. The squares that a cow finds join her list at the next tick.

@@ -101,6 +101,15 @@ pub spec fn is_waiting(waiting: [Entry], place: Place) -> Bool {
   any entry in waiting { entry.place == place }
 }
 
+// `entry` is shorter than each of these ways to its square that uses as few bites or fewer.
+pub spec fn beats(entry: Entry, known: [Entry]) -> Bool {
+  every other in known {
+    if other.place.square == entry.place.square and other.place.bites <= entry.place.bites {
+      entry.distance < other.distance
+    }
+  }
+}
+
 fn estimate_from(square: Square, maze: Maze, method: Method) -> Int {
   if method.looks_ahead { square.steps_to(maze.goal) } else { 0 }
 }
@@ -132,6 +141,10 @@ pub fn Search.tick(edit self) -> List<Entry> {
   claim every other in (old @waiting)[1..] { is_waiting(@waiting, other.place) }
   claim every other in @waiting { (old @waiting)[1..].has(other) or result.has(other) }
   claim @taken.size <= place_count(@maze, @bites_allowed)
+
+  // A square joins a layer only if that beats the ways to it that were known at the time.
+  claim every other in result { beats(other, old @waiting) and beats(other, old @taken) }
+  claim every other in result { @waiting.has(other) }
 
   entry = @waiting.remove(0)
   @taken.push(entry)
@@ -165,6 +178,12 @@ pub fn Search.tick(edit self) -> List<Entry> {
       every other in @waiting { earlier.place != other.place }
     }
 
+    invariant every other in joined { beats(other, old @waiting) and beats(other, old @taken) }
+    invariant every other in joined { @waiting.has(other) }
+    invariant every other in joined {
+      every i in tried..4 { other.place.square != neighbors[i] }
+    }
+
     ground = @maze.ground(square) else continue
     bites = entry.place.bites + if ground is :corn { 1 } else { 0 }
     if bites > @bites_allowed { continue }
@@ -180,6 +199,7 @@ pub fn Search.tick(edit self) -> List<Entry> {
 
     prove rank_of(entry) <= rank_of(next)
     prove every earlier in @taken { earlier.place != next.place }
+    prove beats(next, old @waiting) and beats(next, old @taken)
     @shortest[next.place] = next.distance
     line_up(edit @waiting, next)
     joined.push(next)

@@ -36,6 +36,31 @@ test "A* moves a waiting square up when it finds a cheaper way there" {
   expect lists == ["B1=4 A2=5", "A2=5 B2=6", "B2=5"]
 }
 
+fn after_ticks(text: Str, method: Method, bites: Size, ticks: Int) -> Search {
+  var search = Search(maze.parse(text), method, bites)
+  for _ in 0..ticks { _ = search.tick() }
+  search
+}
+
+// The bites and the distance of each entry for one square.
+fn ways_to(name: Str, entries: [Entry]) -> List<(Size, Int)> {
+  entries
+    .filter(entry => entry.place.square.name() == name)
+    .map(entry => (entry.place.bites, entry.distance))
+}
+
+test "a square doesn't join a higher layer by a way that only ties with a known one" {
+  search = finish(maze.parse("S..\n#..\n..G"), each(:breadth_first, :dijkstra), 1)
+  expect ways_to("A2", search.taken) == [(1, 1)]
+  expect ways_to("B2", search.taken + search.waiting) == [(0, 2)]
+}
+
+test "a square stays in a higher layer when as short a way with fewer bites is found later" {
+  search = after_ticks(samples.farm, :breadth_first, 2, 22)
+  expect ways_to("B6", search.waiting[..1]) == [(2, 4)]
+  expect ways_to("B6", search.waiting) == [(2, 4), (1, 4), (0, 4)]
+}
+
 // A slow model: it relaxes every step in every layer until nothing changes.
 fn least_distance(field: Maze, bites_allowed: Int, counts_steps: Bool) -> Int? {
   var least = Map.of_pairs([((field.start.row, field.start.column, 0), 0)])
