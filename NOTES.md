@@ -17,7 +17,7 @@
 2. Dijkstra and A* finish with equal route costs, and no allowed route is cheaper. No allowed route
    has fewer steps than breadth-first's.
 3. A route can really be walked from the start to the goal, costs what the picture says, and never
-   uses more bites than allowed.
+   uses more bites than allowed. It visits no square twice, so no cow eats one wall twice.
 4. The goal is shown as unreachable if no allowed route reaches it, and only then.
 5. The race pauses at the first choice where the searches disagree, and nowhere else.
 6. The maze's file is never overwritten.

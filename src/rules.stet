@@ -32,3 +32,7 @@ pub spec fn is_route(maze: Maze, bites_allowed: Int, steps: [Square]) -> Bool {
     and end_of(maze, steps) == maze.goal
     and bites_of(maze, steps) <= bites_allowed
 }
+
+pub spec fn has_no_loop(maze: Maze, steps: [Square]) -> Bool {
+  steps.all_distinct(square => square) and not steps.has(maze.start)
+}

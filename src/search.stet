@@ -1,9 +1,11 @@
 // One search, which takes a square at a time. The three methods differ only in how they rank the
 // squares that are waiting.
-part proofs/trail, proofs/shortest, proofs/ending
+part proofs/trail, proofs/shortest, proofs/ending, proofs/loops
 
 import ./maze { Maze, Square }
-import ./rules { bites_of, cost_of, end_of, is_corn, is_route, is_walk, price, touches }
+import ./rules {
+  bites_of, cost_of, end_of, has_no_loop, is_corn, is_route, is_walk, price, touches,
+}
 
 pub table Method | title: Str      | weighs_mud: Bool | looks_ahead: Bool {
   breadth_first  | "Breadth-first" | false            | false
@@ -69,6 +71,8 @@ pub type Search {
       entry.place != other.place and rank_of(entry) <= rank_of(other)
     }
   }
+  claim every entry in @waiting { was_better(@taken, entry) }
+  claim every entry in @taken { was_better(@taken, entry) }
 
 // How many squares there are in all the layers that are allowed.
 pub spec fn place_count(maze: Maze, bites_allowed: Int) -> Int {
@@ -80,9 +84,11 @@ pub spec fn length_of(maze: Maze, method: Method, steps: [Square]) -> Int {
   if method is :breadth_first { steps.size } else { cost_of(maze, steps) }
 }
 
-// The route can be walked with the bites that are allowed, and its cost and bites are its own.
+// The route can be walked with the bites that are allowed, and its cost and bites are its own. It
+// visits no square twice, so no wall is counted as eaten twice.
 pub spec fn is_honest(maze: Maze, bites_allowed: Int, route: Route) -> Bool {
   is_route(maze, bites_allowed, route.steps)
+    and has_no_loop(maze, route.steps)
     and route.cost == cost_of(maze, route.steps)
     and route.bites == bites_of(maze, route.steps)
 }
@@ -179,6 +185,7 @@ pub fn Search.tick(edit self) -> List<Entry> {
     }
 
     invariant every other in joined { beats(other, old @waiting) and beats(other, old @taken) }
+    invariant every other in @waiting { was_better(@taken, other) }
     invariant every other in joined { @waiting.has(other) }
     invariant every other in joined {
       every i in tried..4 { other.place.square != neighbors[i] }
@@ -200,6 +207,7 @@ pub fn Search.tick(edit self) -> List<Entry> {
     prove rank_of(entry) <= rank_of(next)
     prove every earlier in @taken { earlier.place != next.place }
     prove beats(next, old @waiting) and beats(next, old @taken)
+    prove was_better(@taken, next)
     @shortest[next.place] = next.distance
     line_up(edit @waiting, next)
     joined.push(next)
@@ -271,6 +279,7 @@ pub fn Search.route(self) -> Route? {
 
   route.steps.reverse()
   proof trail_is_walk(@maze, @method, @taken, @taken.size - 1)
+  proof way_has_no_loop(@maze, @method, @taken, @taken.size - 1)
   prove route.steps == way_to(@taken, @taken.size - 1)
   spec distance = @taken[@taken.size - 1].distance
   prove every steps: List<Square> {
