@@ -30,9 +30,24 @@ spec fn takes_each_place_once(maze: Maze, bites_allowed: Int, lane: Lane) -> Boo
     and lane.turns.size <= place_count(maze, bites_allowed)
 }
 
+// Each turn takes the first square on its list, and none behind it has a lower rank.
+spec fn takes_the_lowest(turn: Turn) -> Bool {
+  turn.front.first() == turn.taken and every entry in turn.front {
+    turn.taken.distance + turn.taken.estimate <= entry.distance + entry.estimate
+  }
+}
+
+// A lane has a route just if it took the goal, and it takes nothing after that.
+spec fn stops_at_the_goal(maze: Maze, lane: Lane) -> Bool {
+  last = lane.turns.last() else return false
+  (lane.route is not none) == (last.taken.place.square == maze.goal)
+    and every i in 0..lane.turns.size - 1 { lane.turns[i].taken.place.square != maze.goal }
+}
+
 fn run_lane(maze: Maze, method: Method, bites_allowed: Size) -> Lane {
   claim result.method == method and is_right(maze, bites_allowed, result)
-  claim every turn in result.turns { turn.front.first() == turn.taken }
+  claim every turn in result.turns { takes_the_lowest(turn) }
+  claim stops_at_the_goal(maze, result)
   claim takes_each_place_once(maze, bites_allowed, result)
 
   var search = Search(maze, method, bites_allowed), turns = List<Turn>()
@@ -45,6 +60,7 @@ fn run_lane(maze: Maze, method: Method, bites_allowed: Size) -> Lane {
 
     // The turns record just what the search took.
     invariant turns.map(turn => turn.taken) == search.taken
+    invariant every turn in turns { takes_the_lowest(turn) }
 
     taken = search.waiting[0]
     front = copy search.waiting.first_items(front_size)
@@ -56,9 +72,15 @@ fn run_lane(maze: Maze, method: Method, bites_allowed: Size) -> Lane {
 }
 
 pub fn run(maze: Maze, bites_allowed: Size) -> Race {
+  claim identical(result.maze, maze) and result.bites_allowed == bites_allowed
   claim result.lanes.map(lane => lane.method) == [:breadth_first, :dijkstra, :a_star]
   claim every lane in result.lanes { is_right(maze, bites_allowed, lane) }
   claim every lane in result.lanes { takes_each_place_once(maze, bites_allowed, lane) }
+  claim every lane in result.lanes {
+    every turn in lane.turns { takes_the_lowest(turn) }
+  }
+
+  claim every lane in result.lanes { stops_at_the_goal(maze, lane) }
   claim terminates
 
   Race {

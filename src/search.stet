@@ -245,6 +245,7 @@ fn line_up(edit waiting: List<Entry>, entry: Entry) {
 
 // Returns none if the search hasn't reached the goal.
 pub fn Search.route(self) -> Route? {
+  claim (result is not none) == @has_arrived()
   claim if result is some(route) { is_honest(@maze, @bites_allowed, route) }
   claim if @is_finished() { is_best(@maze, @method, @bites_allowed, result) }
 
