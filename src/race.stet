@@ -82,6 +82,7 @@ pub fn run(maze: Maze, bites_allowed: Size) -> Race {
 
   claim every lane in result.lanes { stops_at_the_goal(maze, lane) }
   claim terminates
+  claim never panics
 
   Race {
     maze,

@@ -73,6 +73,8 @@ pub type Search {
   }
   claim every entry in @waiting { was_better(@taken, entry) }
   claim every entry in @taken { was_better(@taken, entry) }
+  // No step costs more than 9, so a distance can't overflow.
+  claim every entry in @waiting { 0 <= entry.distance <= 9 * @taken.size }
 
 // How many squares there are in all the layers that are allowed.
 pub spec fn place_count(maze: Maze, bites_allowed: Int) -> Int {
@@ -176,6 +178,7 @@ pub fn Search.tick(edit self) -> List<Entry> {
 
     invariant every other in @waiting { follows(@maze, @method, @taken, @taken.size, other) }
     invariant every other in @waiting { other.place.bites <= @bites_allowed }
+    invariant every other in @waiting { 0 <= other.distance <= 9 * @taken.size }
 
     invariant are_recorded(@shortest, @waiting) and are_recorded(@shortest, @taken)
     invariant has_no_repeats(@waiting)
@@ -232,6 +235,8 @@ fn is_matched(shortest: Map<Place, Int>, place: Place, distance: Int) -> Bool {
 // Puts `entry` behind those that it ties with, which makes breadth-first's list a plain queue. If
 // its place was already waiting, by a longer way, the old entry goes.
 fn line_up(edit waiting: List<Entry>, entry: Entry) {
+  proved require rank_fits(entry) and every other in waiting { rank_fits(other) }
+
   claim every other in waiting { other == entry or (old waiting).has(other) }
   claim waiting.has(entry)
   claim every other in old waiting { other.place == entry.place or waiting.has(other) }

@@ -11,6 +11,8 @@ spec fn are_recorded(shortest: Map<Place, Int>, entries: [Entry]) -> Bool {
 
 spec fn has_no_repeats(entries: [Entry]) -> Bool { entries.all_distinct(entry => entry.place) }
 
+spec fn rank_fits(entry: Entry) -> Bool { 0 <= rank_of(entry) <= Int.max_value() }
+
 spec fn number_of(maze: Maze, place: Place) -> Int {
   (place.bites * maze.height() + place.square.row) * maze.width() + place.square.column
 }
