@@ -20,7 +20,8 @@
    uses more bites than allowed. It visits no square twice, so no cow eats one wall twice.
 4. The goal is shown as unreachable if no allowed route reaches it, and only then.
 5. The race pauses at the first choice where the searches disagree, and nowhere else.
-6. The maze's file is never overwritten.
+6. `--out` never overwrites the maze's file, whether that's named or redirected to standard input.
+   The command can't tell which file fed a pipe.
 7. Every search ends, and takes no square twice in one layer.
 8. A square joins a layer's list only by a shorter way than each that's already known with as few
    bites or fewer.

@@ -29,8 +29,12 @@ type Failure { exit_code: u8, message: Text }
 // Returns the maze's text, and the file that it came from, unless that was a pipe or a terminal.
 fn read_input(path: Path?) -> (List<u8>, io.Stat?) {
   if path is some(named) { return (io.reader(named).read_all(), io.stat(named)) }
-  redirected = io.open_stdin() else return (io.read_stdin(), none)
-  (redirected.read_all(), redirected.stat())
+  if io.open_stdin() is some(redirected) { return (redirected.read_all(), redirected.stat()) }
+
+  // A file also comes as a stream if part of it has been read, or it's open for writing too.
+  text = io.read_stdin()
+  source = io.stat("/dev/stdin")
+  (text, if source?.kind == :file { source } else { none })
 }
 
 fn refuse_to_overwrite(source: io.Stat?, out: Path?) {

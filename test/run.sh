@@ -25,13 +25,23 @@ expect_text err 'Dijkstra:      cost 6,'
 # The maze is safe however it's named or passed in.
 cp maze original
 ln -s maze link
-for name in maze link; do
+ln maze hard_link
+for name in maze link hard_link; do
   expect_exit 2 "$PROGRAM" maze -o "$name"
   expect_text err 'would overwrite the maze'
   expect_exit 2 "$PROGRAM" -o "$name" < maze
   expect_text err 'would overwrite the maze'
+  expect_exit 2 "$PROGRAM" -o "$name" <> maze
+  expect_text err 'would overwrite the maze'
 done
 cmp maze original
+
+# So is one whose title a script has already read.
+{ echo 'Lesson one'; cat maze; } > titled
+{ read -r _; expect_exit 2 "$PROGRAM" -o titled; } < titled
+expect_text err 'would overwrite the maze'
+{ read -r _; expect_exit 0 "$PROGRAM" -o titled.svg; } < titled
+expect_text err 'Dijkstra:      cost 6,'
 
 expect_exit 0 "$PROGRAM" -o race.svg < maze
 cat maze | "$PROGRAM" 2> err | cmp - race.svg
