@@ -24,6 +24,10 @@ Options is cli.Cli {
   maze as "MAZE", bites as "-b --bites N", out as "-o --out FILE"
 }
 
+// The picture is the only file that's written, and only after its path has passed the check.
+claim before io.save_or_print(path, _) { refuse_to_overwrite(out: path) returned _ }
+claim never uses files except [files.read, io.save_or_print]
+
 type Failure { exit_code: u8, message: Text }
 
 // Returns the maze's text, and the file that it came from, unless that was a pipe or a terminal.
