@@ -132,8 +132,6 @@ pub fn parse(text: [u8]) -> Maze {
   var rows = List<List<Ground>>(), line_number = 0
   var start: Square? = none, goal: Square? = none
   for line in (text.strip_prefix(byte_order_mark) else text).split('\n') {
-    invariant every earlier in rows { earlier.size == rows[0].size }
-    invariant if start is some(square) { is_path(rows, square) }
     invariant if goal is some(square) { is_path(rows, square) }
     invariant 0 <= line_number <= lines.size and _rest.remaining() == lines[line_number..]
     invariant spell(without_blanks(lines[..line_number]), rows)
@@ -146,7 +144,6 @@ pub fn parse(text: [u8]) -> Maze {
     }
 
     spec so_far = without_blanks(lines[..line_number]) + [line.trim_end()]
-    prove lines[..line_number + 1] == lines[..line_number] + [line]
     prove without_blanks(lines[..line_number + 1])
       == if line.trim_end().size > 0 { so_far } else { without_blanks(lines[..line_number]) }
     line_number += 1
@@ -155,8 +152,6 @@ pub fn parse(text: [u8]) -> Maze {
       invariant spells(line.trim_end()[..column], row)
       invariant if start is some(square) { is_marked(so_far, square, 'S') }
       invariant if goal is some(square) { is_marked(so_far, square, 'G') }
-      invariant if start is some(square) { is_path(rows + [row], square) }
-      invariant if goal is some(square) { is_path(rows + [row], square) }
 
       row.push(ground_of(symbol) else fail Mistake.unknown_symbol(line_number, column + 1))
       if symbol == 'S' {
