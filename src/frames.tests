@@ -165,3 +165,8 @@ test "each frame shows what a search has at that tick" (seed: u32) {
 }
 
 test "each frame of a hard lesson is right" { expect_frames(each(hard_lessons())) }
+
+test "a rank is left out only where its square is too small for it" {
+  // These heights make squares of 24 down to 15 pixels.
+  expect_frames(Lesson { text: "S.\n{"9~\n".repeat(each(7..=12))}.G", bites: 0 })
+}

@@ -27,6 +27,42 @@ test "an unreachable goal has no route, and says so" {
   expect svg.count(">Unreachable<") == 3 and not svg.contains("class=\"route\"")
 }
 
+test "the white row that's being taken is on its colored bar" {
+  lane = in_part(drawn(Lesson { text: "S.\n.G", bites: 0 }), "dijkstra")
+  heading = lane.find(svg.only(lane, "heading")) else panic("there's one")
+  bar = lane[heading + 1]
+  expect bar.attribute("fill") == "currentColor" and bar.change == lane[heading].change
+  expect svg.of_kind(lane, "taken").count(row => viewer.area_of(bar).has(row.x, row.y)) == 4
+}
+
+test "each lane states its own rule" {
+  all = drawn(Lesson { text: "SG", bites: 0 })
+  expect ["breadth_first", "dijkstra", "a_star"].map(id => texts(in_part(all, id), "text")[0]) == [
+    "Breadth-first|takes the square that has waited longest, and ignores mud",
+    "Dijkstra|takes the square with the lowest cost so far",
+    "A*|takes the lowest cost so far + steps left, if nothing were in the way",
+  ]
+}
+
+test "the key puts the right words after each sprite" {
+  header = in_part(drawn(Lesson { text: "SG", bites: 0 }), "")
+  var key = List<Text>()
+  for index, shape in header {
+    if shape.kind.starts_with("#") { key.push("{shape.kind} {header[index + 2].text}") }
+  }
+
+  expect key == [
+    "#mud5 mud: costs its number",
+    "#corn corn: costs 1 and a bite",
+    "#eaten eaten corn",
+    "#start start",
+    "#goal goal",
+    "#waiting waiting",
+    "#cow being taken",
+    "#trodden taken",
+  ]
+}
+
 test "a square is marked as new for one tick" {
   lane = in_part(drawn(Lesson { text: "...\n.S.\n..G", bites: 0 }), "breadth_first")
   expect [0, 100, 200, 1300].map(ms => frame(lane, ms).count(row => row.text.starts_with("new|")))
