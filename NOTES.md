@@ -36,6 +36,7 @@
   estimate.
 - When a shorter way is found to a square that's waiting in the same layer, it replaces the old one.
 - A list shows its first eight squares and counts the rest. The maps show all of them.
+- A waiting square shows its rank on the map, unless the square is too small for a 7-pixel font.
 - Layers are drawn up to the highest in which any search had a square waiting, which may be lower
   than the bites allowed. A corn square belongs to the layer that counts its bite.
 - If the searches never disagree, there's no pause.

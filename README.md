@@ -57,20 +57,45 @@ tick: 30 by 30 squares with 3 bites made 11 MB, which took Chromium about 15 sec
 
 ## What's proved, and what's tested
 
-Proved, for every maze and number of bites, of searches that run to their end:
+Proved of the searches, for every maze and number of bites:
+- Every search ends, and can't panic, though a huge maze can still use up the memory. It takes no
+  square twice in one layer, so it has at most one tick for each square of each allowed layer.
 - At each tick a search takes exactly one square, with the lowest rank on its waiting list. Every
-  other square goes on waiting.
-- A route leads from the start to the goal through neighboring squares, uses no more bites than
-  allowed, and has the cost and the bites that are recorded for it.
+  other square goes on waiting. It takes nothing after the goal.
+- A square joins a layer's list only by a shorter way than each one to it, with as few bites or
+  fewer, that's waiting or has been taken. That it always joins then is only tested.
+- A route leads from the start to the goal through neighboring squares, visits none twice, uses no
+  more bites than allowed, and has the cost and the bites that are recorded for it.
 - No allowed route is cheaper than Dijkstra's or A*'s, so their costs are equal. None has fewer
   steps than breadth-first's.
 - A search ends without a route exactly when there's no allowed route.
+
+Proved of the maze, the clock and the layout:
+- A maze that's accepted is a rectangle. Each square has the ground that its symbol stands for, and
+  the start and the goal are at an `S` and a `G`. Which texts are accepted is only tested.
 - The tick that's picked for the pause is the first at which the searches' choices differ, and
   there's none only if they never do. On the clock, every other tick has the same length.
+- The layout gives each square of each layer a spot that overlaps no other square's, inside its lane
+  and clear of the waiting list. This and the clock's proof leave out numbers that overflow 64 bits,
+  where the command would panic.
 
-Only tested:
-- That the searches end, and how they break ties.
-- Reading the maze and the options, looking up what is on a square, and refusing to overwrite the
-  maze.
-- The picture and the printed results, including that they show what the searches did and pause at
-  the picked tick. Generated races are played back frame by frame, and one is played in Chromium.
+The proofs stop at the recorded race and those positions and times. Nothing is proved of the SVG's
+text. These are only tested:
+- **The picture and the printed results.** The tests read the SVG back without the code that drew
+  it, on generated mazes of up to 8 by 7 squares and 9 bites, and on some harder ones.
+  - The drawn maze and its labels are compared with the given text (src/maps.tests).
+  - Maps, lists and lanes don't overlap, with up to 31 layers (src/layout.tests).
+  - Each drawn route is walked over the text, and has the cost, steps and bites that its card and
+    the summary give (src/routes.tests).
+  - Each frame's lists, ranks, cows, tracks, clock and pause match a plain search's
+    (src/frames.tests).
+  - One race is played in Chromium. Colors, the sprites' art and other browsers aren't checked.
+- **Ties, and the lists that are recorded at each tick,** against that plain search
+  (src/model.tests).
+- **The options, and refusing to overwrite the maze.** It's proved that the picture is the only file
+  that's written, and that its path is checked first. That the check recognizes the maze's file is
+  only tested. It can't see through a pipe, as in `cat maze | cornrace -o maze`, or stop a shell's
+  `> maze` or `>> maze`.
+
+Checked at run time: the ranges of the options, and the indexes and arithmetic of reading and
+drawing.
