@@ -62,6 +62,14 @@ test "the maze is never overwritten" with scenarios {
   })
 }
 
+test "a maze that's piped in isn't overwritten" with scenarios {
+  with_tool(() => {
+    expect run_command("-o maze", input: muddy_maze)
+      == CommandResult { exit_code: 2, stderr: "cornrace: --out would overwrite the maze\n" }
+    expect read_file("maze") == muddy_maze
+  })
+}
+
 test "--tick and --pause set the pace" with scenarios {
   with_tool(() => {
     expect run_command("maze").stdout.contains("begin='400ms' end='6800ms'")
