@@ -20,8 +20,8 @@
    uses more bites than allowed. It visits no square twice, so no cow eats one wall twice.
 4. The goal is shown as unreachable if no allowed route reaches it, and only then.
 5. The race pauses at the first choice where the searches disagree, and nowhere else.
-6. `--out` never overwrites the maze's file, whether that's named or redirected to standard input.
-   The command can't tell which file fed a pipe.
+6. The picture is never written to a file that's a valid maze, or that has the given maze's text in
+   it, by `--out` or through standard output. That holds however the maze came in.
 7. Every search ends, and takes no square twice in one layer.
 8. A square joins a layer's list only by a shorter way than each that's already known with as few
    bites or fewer.
@@ -42,4 +42,6 @@
 - If the searches never disagree, there's no pause.
 - A viewer that can't animate shows the end of the race.
 - Blank lines, spaces at the end of a line and a byte-order mark are ignored in a maze.
+- The picture can replace any other file, and one that begins with `<svg ` counts as a picture. If
+  the file can't be read, so that it might be a maze, it's left alone and the exit code is 3.
 - `--tick` and `--pause` are rounded down to whole milliseconds.

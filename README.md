@@ -30,7 +30,8 @@ With no files named, it reads standard input and prints the SVG. This goal is un
 | `--pause TIME` | how much longer the first disagreement is shown, up to 1h | 6s |
 
 It exits with 0 when it has drawn a race, even to an unreachable goal, with 1 for a mistake in the
-maze, with 2 for a wrong option or an unreadable maze, and with 3 if it can't write the picture.
+maze, with 2 for a wrong option, an unreadable maze or a picture that would overwrite a maze, and
+with 3 if it can't write the picture.
 
 ## Writing a maze
 
@@ -93,9 +94,9 @@ text. These are only tested:
 - **Ties, and the lists that are recorded at each tick,** against that plain search
   (src/model.tests).
 - **The options, and refusing to overwrite the maze.** It's proved that the picture is the only file
-  that's written, and that its path is checked first. That the check recognizes the maze's file is
-  only tested. It can't see through a pipe, as in `cat maze | cornrace -o maze`, or stop a shell's
-  `> maze` or `>> maze`.
+  that's written, and that its path is checked first. That the check recognizes a maze is only
+  tested (test/overwrite.py). It can't stop a shell's `> maze`, which empties the file before the
+  command starts. Nor does it know a file that becomes a maze only when a pipe rewrites it.
 
 Checked at run time: the ranges of the options, and the indexes and arithmetic of reading and
 drawing.

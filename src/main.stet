@@ -30,23 +30,28 @@ claim never uses files except [files.read, io.save_or_print]
 
 type Failure { exit_code: u8, message: Text }
 
-// Returns the maze's text, and the file that it came from, unless that was a pipe or a terminal.
-fn read_input(path: Path?) -> (List<u8>, io.Stat?) {
-  if path is some(named) { return (io.reader(named).read_all(), io.stat(named)) }
-  if io.open_stdin() is some(redirected) { return (redirected.read_all(), redirected.stat()) }
-
-  // A file also comes as a stream if part of it has been read, or it's open for writing too.
-  text = io.read_stdin()
-  source = io.stat("/dev/stdin")
-  (text, if source?.kind == :file { source } else { none })
+// A pipe hides which file fed it, so this goes by what the output's file holds.
+fn refuse_to_overwrite(given: [u8], out: Path?) {
+  path: Path = out else "/dev/stdout"
+  is_at_risk = holds_a_maze(path, given) catch e { fail write_failure(e) }
+  if is_at_risk {
+    culprit = if out is none { "printing" } else { "--out" }
+    fail Failure { exit_code: 2, message: "{culprit} would overwrite a maze" }
+  }
 }
 
-fn refuse_to_overwrite(source: io.Stat?, out: Path?) {
-  (some(input), some(path)) = (source, out) else return
-  output = io.stat(path) catch e { fail write_failure(e) }
-  if output is some(existing) and existing.is_same_file(input) {
-    fail Failure { exit_code: 2, message: "--out would overwrite the maze" }
-  }
+// Whether the file is a maze, or has the given one among other text, such as a title.
+fn holds_a_maze(path: Path, given: [u8]) -> Bool {
+  existing = io.stat(path) else return false
+  if existing.kind != :file or existing.size == 0 { return false }
+
+  // An earlier picture may be too large to read whole.
+  file = io.open(path)
+  if file.read_exact(0, 5) is some(start) and start == "<svg ".bytes { return false }
+
+  contents = file.read_all()
+  _ = maze.parse(contents) catch _ { return contents.contains(given.trim()) }
+  true
 }
 
 fn write_failure(e: io.Error) -> Failure {
@@ -54,7 +59,7 @@ fn write_failure(e: io.Error) -> Failure {
 }
 
 fn run(options: Options) {
-  (text, source) = read_input(options.maze?.path()) catch e {
+  text = io.reader_or_stdin(options.maze?.path()).read_all() catch e {
     fail Failure { exit_code: 2, message: "{e}" }
   }
 
@@ -62,7 +67,7 @@ fn run(options: Options) {
     fail Failure { exit_code: 1, message: mistake.message() }
   }
 
-  refuse_to_overwrite(source, options.out?.path())
+  refuse_to_overwrite(text, options.out?.path())
   finished = race.run(field, options.bites)
   io.save_or_print(options.out?.path(), add => {
     picture.draw(finished, options.tick, options.pause, piece => add(piece.text()))

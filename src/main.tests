@@ -57,7 +57,7 @@ test "--out saves what would have been printed" with scenarios {
 test "the maze is never overwritten" with scenarios {
   with_tool(() => {
     expect run_command("maze -o ./maze")
-      == CommandResult { exit_code: 2, stderr: "cornrace: --out would overwrite the maze\n" }
+      == CommandResult { exit_code: 2, stderr: "cornrace: --out would overwrite a maze\n" }
     expect read_file("maze") == muddy_maze
   })
 }
@@ -65,7 +65,7 @@ test "the maze is never overwritten" with scenarios {
 test "a maze that's piped in isn't overwritten" with scenarios {
   with_tool(() => {
     expect run_command("-o maze", input: muddy_maze)
-      == CommandResult { exit_code: 2, stderr: "cornrace: --out would overwrite the maze\n" }
+      == CommandResult { exit_code: 2, stderr: "cornrace: --out would overwrite a maze\n" }
     expect read_file("maze") == muddy_maze
   })
 }
