@@ -149,6 +149,7 @@ pub spec fn agree_at(lanes: [Lane], tick: Int) -> Bool {
 }
 
 // Returns the first tick at which the searches don't all take the same square in the same layer.
+// Until then they find the same squares too, so none has finished, and each has a choice to make.
 pub fn Race.first_disagreement(self) -> Int? {
   claim if result is some(first) {
     not agree_at(@lanes, first) and every tick in 1..first { agree_at(@lanes, tick) }

@@ -43,6 +43,18 @@ test "each turn takes one waiting square" (seed: u32, width: Side, height: Side,
   }
 }
 
+test "the searches have the same squares waiting until they disagree" (seed: u32) {
+  lesson = random_lesson(seed)
+  race = run(maze.parse(lesson.text), lesson.bites)
+  tick = race.first_disagreement() else return
+  found = race.lanes.map(lane => {
+    lane.turns[..tick - 1].map(turn => turn.joined.map(entry => entry.place))
+  })
+
+  expect found[0] == found[1] and found[1] == found[2]
+  expect race.lanes.all(lane => lane.turns[tick - 1].waiting_count > 1)
+}
+
 fn expect_same_as_model(lesson: Lesson) {
   race = run(maze.parse(lesson.text), lesson.bites)
   runs = Method.all.map(method => model.run(lesson, method))

@@ -16,15 +16,15 @@ pub table rule(method: Method) -> Str {
   :a_star        => "takes the lowest cost so far + steps left, if nothing were in the way"
 }
 
-// Says why a search takes its square at this tick. It's compared with another search's choice if
-// that's in view on its list, and otherwise with the next in line.
+// Says why a search takes its square at the first disagreement. It's compared with another search's
+// choice if that's in view on its list, and otherwise with the next in line.
 pub fn reason(race: Race, lane: Lane, tick: Int) -> Text {
   turn = lane.turns[tick - 1]
   taken = turn.taken
   others = turn.front[1..]
   rival = others.first_where(entry => race.lanes.any(other => other.choice(tick) == entry.place))
     else others.first()
-    else return "{place(taken.place)} is all that's waiting"
+    else panic("searches can only disagree where there's a choice")
 
   why = if lane.method is :breadth_first {
     "it joined the list first"
@@ -48,7 +48,7 @@ fn outcome(lane: Lane) -> Text {
 pub fn disagreement(race: Race) -> Text {
   tick = race.first_disagreement() else return "The searches never disagree."
   choices = race.lanes.map(lane => {
-    "{lane.method.title} takes {lane.choice(tick).map(place) else "nothing"}"
+    "{lane.method.title} takes {place(lane.turns[tick - 1].taken.place)}"
   })
 
   "They first disagree at tick {tick}: {choices.join(", ")}."
