@@ -76,9 +76,10 @@ Proved of the maze, the clock and the layout:
   the start and the goal are at an `S` and a `G`. Which texts are accepted is only tested.
 - The tick that's picked for the pause is the first at which the searches' choices differ, and
   there's none only if they never do. On the clock, every other tick has the same length.
-- The layout gives each square of each layer a spot that overlaps no other square's, inside its lane
-  and clear of the waiting list. This and the clock's proof leave out numbers that overflow 64 bits,
-  where the command would panic.
+- The layout's layers go up to the highest that any search is recorded to have reached, and no
+  further. It gives each square of each layer a spot that overlaps no other square's, inside its
+  lane and clear of the waiting list. This and the clock's proof leave out numbers that overflow 64
+  bits, where the command would panic.
 
 The proofs stop at the recorded race and those positions and times. Nothing is proved of the SVG's
 text. These are only tested:
@@ -93,10 +94,10 @@ text. These are only tested:
   - One race is played in Chromium. Colors, the sprites' art and other browsers aren't checked.
 - **Ties, and the lists that are recorded at each tick,** against that plain search
   (src/model.tests).
-- **The options, and refusing to overwrite the maze.** It's proved that the picture is the only file
-  that's written, and that its path is checked first. That the check recognizes a maze is only
-  tested (test/overwrite.py). It can't stop a shell's `> maze`, which empties the file before the
-  command starts. Nor does it know a file that becomes a maze only when a pipe rewrites it.
+- **The options, and refusing to overwrite a maze.** It's proved that a run writes one file at most,
+  and only after its path has passed the check. That the check recognizes a maze is only tested
+  (test/overwrite.py). It can't stop a shell's `> maze`, which empties the file before the command
+  starts. Nor does it know a file that becomes a maze only when a pipe rewrites it.
 
 Checked at run time: the ranges of the options, and the indexes and arithmetic of reading and
 drawing.

@@ -113,11 +113,18 @@ proof fn cells_are_apart(cell: Int, count: Int, map_size: Int, a: (Int, Int), b:
   claim a == b or ((a.0 * map_size + a.1 * cell) - (b.0 * map_size + b.1 * cell)).abs() >= cell
 }
 
-// Every square is inside its lane, below the title and to the left of the waiting list.
+// Every square is inside its lane, below the title and to the left of the waiting list, which is
+// inside the lane too.
 pub proof fn squares_stay_in_their_lane(race: Race, place: Place) {
   require race.maze.has(place.square), place.bites <= race.most_bites_used()
 
   layout = Layout(race)
   claim 0 <= layout.corner(place).x <= layout.list_corner().x - layout.cell
   claim lane_title_height <= layout.corner(place).y <= layout.lane_height() - layout.cell
+  claim layout.list_corner().x + list_width <= layout.lane_width()
+}
+
+// There's a map for each layer that's used, and no more.
+pub proof fn layers_are_the_used_ones(race: Race) {
+  claim Layout(race).layer_count == race.most_bites_used() + 1
 }

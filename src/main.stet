@@ -24,7 +24,7 @@ Options is cli.Cli {
   maze as "MAZE", bites as "-b --bites N", out as "-o --out FILE"
 }
 
-// The picture is the only file that's written, and only after its path has passed the check.
+// A file is written only by saving, and only after its path has passed the check.
 claim before io.save_or_print(path, _) { refuse_to_overwrite(out: path) returned _ }
 claim never uses files except [files.read, io.save_or_print]
 
@@ -79,6 +79,8 @@ fn run(options: Options) {
 }
 
 fn main() -> u8 {
+  claim io.save_or_print.calls.size <= 1
+
   options = cli.read<Options>("cornrace") catch e { return cli.report(e) }
   run(options) catch failure {
     return io.report(failure.exit_code, "cornrace: {system.unquoted_line(failure.message)}")

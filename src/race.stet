@@ -130,6 +130,12 @@ pub fn Race.most_bites_used(self) -> Size {
     }
   }
 
+  claim result == 0 or any lane in @lanes {
+    any turn in lane.turns {
+      any entry in turn.joined { entry.place.bites == result }
+    }
+  }
+
   var most: Size = 0
   for lane in @lanes {
     for turn in lane.turns {
