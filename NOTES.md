@@ -9,8 +9,15 @@
   where its extra bite doesn't help: on mazes/farm.txt with 2 bites, at tick 23, breadth-first takes
   B6 with 2 bites while B6 waits with 1 and with 0, all at 4 steps. A textbook that searches every
   pair of square and bites finds the same costs.
+- **Should a cow save a bite when that costs her nothing?** Here bites break no ties, so she may eat
+  a wall that she could walk around at the same cost. With one bite, on the rows `.S` and `G#`, all
+  three eat B2 and pass over A1. Preferring fewer bites would stop that, but breadth-first's list
+  would no longer be a plain queue.
 - **Who has to disagree?** The race pauses once, at the first tick where the three searches don't
   all take the same square in the same layer. It doesn't pause again when the other two part.
+- **Should `--out` replace a file that's neither a picture nor a maze?** Here it does, as most
+  commands would. So `tr x '#' < draft | cornrace -o draft` loses the draft. It could replace only
+  pictures instead.
 
 ## Rules that must always hold
 1. Each tick shows exactly one square taken from each unfinished search's waiting list.

@@ -31,7 +31,7 @@ With no files named, it reads standard input and prints the SVG. This goal is un
 
 It exits with 0 when it has drawn a race, even to an unreachable goal, with 1 for a mistake in the
 maze, with 2 for a wrong option, an unreadable maze or a picture that would overwrite a maze, and
-with 3 if it can't write the picture.
+with 3 if it can't write the picture. A pipe that closes early ends it quietly, with 141.
 
 ## Writing a maze
 
@@ -54,7 +54,8 @@ never off the edge, so it needs no border.
 | `#` | corn | 1, and a bite |
 
 Mazes of up to about 20 by 12 squares read best. There's no limit, but the SVG grows by some 4 KB a
-tick: 30 by 30 squares with 3 bites made 11 MB, which took Chromium about 15 seconds to open.
+tick: 30 by 30 squares with 3 bites made 11 MB, which took Chromium about 15 seconds to open. Far
+beyond that, the searches slow down too: 120 by 120 squares with 99 bites took over 50 seconds.
 
 ## What's proved, and what's tested
 
