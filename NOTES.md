@@ -1,23 +1,7 @@
 # Notes
 
 ## Open questions about the spec
-- **Does eating corn cost anything but a bite?** The spec doesn't say. Here it costs 1, like a step
-  on a path.
-- **Is a square searched again in every layer?** Here it joins a layer's waiting list only if that
-  beats every way to it that the search knows at that moment with as few bites or fewer. It stays
-  there even if a way that's as short, with fewer bites, turns up later. So a layer can show squares
-  where its extra bite doesn't help: on mazes/farm.txt with 2 bites, at tick 23, breadth-first takes
-  B6 with 2 bites while B6 waits with 1 and with 0, all at 4 steps. A textbook that searches every
-  pair of square and bites finds the same costs.
-- **Should a cow save a bite when that costs her nothing?** Here bites break no ties, so she may eat
-  a wall that she could walk around at the same cost. With one bite, on the rows `.S` and `G#`, all
-  three eat B2 and pass over A1. Preferring fewer bites would stop that, but breadth-first's list
-  would no longer be a plain queue.
-- **Who has to disagree?** The race pauses once, at the first tick where the three searches don't
-  all take the same square in the same layer. It doesn't pause again when the other two part.
-- **Should `--out` replace a file that's neither a picture nor a maze?** Here it does, as most
-  commands would. So `tr x '#' < draft | cornrace -o draft` loses the draft. It could replace only
-  pictures instead.
+None.
 
 ## Rules that must always hold
 1. Each tick shows exactly one square taken from each unfinished search's waiting list.
@@ -32,23 +16,39 @@
 7. Every search ends, and takes no square twice in one layer.
 8. A square joins a layer's list only by a shorter way than each that's already known with as few
    bites or fewer.
+9. Of all the cheapest allowed routes, Dijkstra and A* each finish with one that uses the fewest
+   bites. So their bites are equal, as their costs are.
+10. Dijkstra never takes a square in a layer if she reaches it as cheaply in a lower one.
+11. The reason that's given at the pause is what really decided between those two squares.
 
 ## Other rules
+- Eating corn costs 1, like a step on a path, and a bite.
 - A tick shows the moment of choice. The squares that a cow finds join her list at the next tick.
 - A search finishes when it takes the goal, in any layer, or when its list runs out. Its route and
   result appear a tick later.
 - Neighbors are tried in the order right, down, left, up.
 - A*'s estimate is the rows plus the columns between a square and the goal.
-- A tie goes to the square that joined the list first, except that A* first prefers the lower
-  estimate.
+- Among equal ranks, Dijkstra and A* take the square with the fewest bites used. After that A*
+  prefers the lower estimate, and then both prefer the square that joined first. Their lists show
+  this order. Breadth-first's list is a plain queue.
+- A square joins a layer's list if that beats every way to it that's known at that moment with as
+  few bites or fewer. It stays there even if a way that's as short, with fewer bites, turns up later.
 - When a shorter way is found to a square that's waiting in the same layer, it replaces the old one.
 - A list shows its first eight squares and counts the rest. The maps show all of them.
 - A waiting square shows its rank on the map, unless the square is too small for a 7-pixel font.
 - Layers are drawn up to the highest in which any search had a square waiting, which may be lower
   than the bites allowed. A corn square belongs to the layer that counts its bite.
-- If the searches never disagree, there's no pause.
+- There's one pause, at the first tick where the three searches don't all take the same square in
+  the same layer. If they never disagree, there's none.
+- At the pause, a cow's square is compared with another cow's choice if that's in view on her list,
+  and otherwise with the next in line. If bites decide, her reason ends in "but fewer bites".
+- A route and its dotted arcs hide no label: not the S, a map's title, a column's letter, a row's
+  number, a rank or the cost of mud.
+- While the goal waits, it's still a barn, and shows its rank as any waiting square does.
+- The key explains the route, and the dotted arc that leads to the next layer at each bite.
 - A viewer that can't animate shows the end of the race.
 - Blank lines, spaces at the end of a line and a byte-order mark are ignored in a maze.
-- The picture can replace any other file, and one that begins with `<svg ` counts as a picture. If
-  the file can't be read, so that it might be a maze, it's left alone and the exit code is 3.
+- The picture can replace any file that rule 6 doesn't protect, even one that's neither a picture
+  nor a maze. One that begins with `<svg ` counts as a picture. If the file can't be read, so that it
+  might be a maze, it's left alone and the exit code is 3.
 - `--tick` and `--pause` are rounded down to whole milliseconds.
