@@ -1,5 +1,6 @@
 // These tests run the real main on a simulated machine.
-import server/scenarios { CommandResult, read_file, run_command }
+import file_details
+import server/scenarios { CommandResult, main_host, read_file, run_command, write_file }
 
 const muddy_maze = "S9G\n.#.\n...\n"
 const muddy_summary = """
@@ -67,6 +68,27 @@ test "a maze that's piped in isn't overwritten" with scenarios {
     expect run_command("-o maze", input: muddy_maze)
       == CommandResult { exit_code: 2, stderr: "cornrace: --out would overwrite a maze\n" }
     expect read_file("maze") == muddy_maze
+  })
+}
+
+// The simulated disk enforces a file's mode, even when the tests run as root.
+fn set_mode(path: Path, mode: Int) {
+  main_host().edit_disk(disk => {
+    with Fs, Disk, FileInfo, FileControl = edit disk { file_details.chmod(path, mode) }
+  })
+}
+
+test "a file that may be written but not read is left alone" with scenarios {
+  with_tool(() => {
+    write_file("other", "G#\n~S\n")
+    set_mode("other", 0o200)
+    expect run_command("maze --out other") == CommandResult {
+      exit_code: 3,
+      stderr: "cornrace: couldn't write the picture: \"other\": access is denied\n",
+    }
+
+    set_mode("other", 0o600)
+    expect read_file("other") == "G#\n~S\n"
   })
 }
 
