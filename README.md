@@ -5,6 +5,10 @@ Dijkstra's method and one by A*. The command writes an animated SVG of the race,
 web browser. Each search has a lane, with its waiting list and a map for each number of bites used.
 The race pauses at the first choice where the cows disagree, and says why each chose as she did.
 
+Dijkstra and A* take the lowest rank, and among equal ranks the square with the fewest bites used,
+so neither eats corn that she could walk around at the same cost. Breadth-first stays a plain queue,
+as it's taught, so she may still eat corn that saves no steps.
+
 ## Running it
 
     stet build -o out/cornrace
@@ -14,8 +18,8 @@ Open out/farm.svg in a browser. It plays once and stays on the result, so reload
 again. The results also go to standard error:
 
     Breadth-first: cost 30, 14 steps, 2 bites, after 114 ticks
-    Dijkstra:      cost 14, 14 steps, 2 bites, after 93 ticks
-    A*:            cost 14, 14 steps, 2 bites, after 27 ticks
+    Dijkstra:      cost 14, 14 steps, 2 bites, after 73 ticks
+    A*:            cost 14, 14 steps, 2 bites, after 29 ticks
     They first disagree at tick 2: Breadth-first takes B3, Dijkstra takes A4, A* takes A2.
 
 With no files named, it reads standard input and prints the SVG. This goal is unreachable:

@@ -79,12 +79,14 @@ fn expect_tracks(lane: LaneView, shown: [Shape], taken: [Way], lesson: Lesson) {
 fn reason(list: [Way], method: Method, choices: [Place]) -> Text {
   (taken, others) = (list[0], list.first_items(8)[1..])
   rival = others.first_where(way => choices.has(way.place)) else others[0]
-  why = if method is :breadth_first {
-    "it joined the list first"
-  } else if rank(taken) != rank(rival) {
-    "{rank(taken)} beats {rank(rival)}"
-  } else {
-    "tied at {rank(rival)}, but {if taken.left == rival.left { "it joined first" } else { "nearer the goal" }}"
+  (ours, theirs) = (taken.priority(method), rival.priority(method))
+  expect ours < theirs
+  why = match (ours.0 == theirs.0, ours.1 == theirs.1, ours.2 == theirs.2) {
+    (false, _, _) => "{rank(taken)} beats {rank(rival)}"
+    (true, false, _) => "tied at {rank(rival)}, but fewer bites"
+    (true, true, false) => "tied at {rank(rival)}, but nearer the goal"
+    _ if method is :breadth_first => "it joined the list first"
+    else => "tied at {rank(rival)}, but it joined first"
   }
 
   "{name_of(taken.place)} before {name_of(rival.place)}: {why}"

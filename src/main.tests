@@ -1,6 +1,9 @@
 // These tests run the real main on a simulated machine.
 import file_details
 import server/scenarios { CommandResult, main_host, read_file, run_command, write_file }
+import ./samples
+import ./svg { Shape }
+import ./viewer
 
 const muddy_maze = "S9G\n.#.\n...\n"
 const muddy_summary = """
@@ -52,6 +55,21 @@ test "--out saves what would have been printed" with scenarios {
     expect run_command("maze -o race.svg") == CommandResult { stderr: muddy_summary }
     expect read_file("race.svg") == run_command("maze").stdout
     expect run_command("maze -o nowhere/race.svg").exit_code == 3
+  })
+}
+
+fn without_times(all: [Shape]) -> List<Shape> { all.map(shape => Shape { ..shape, change: none }) }
+
+// These are among the hard lessons, whose pictures the other tests read frame by frame.
+test "each example prints its summary, and saves that same race" with scenarios {
+  example = each(samples.examples())
+  with_tool(() => {
+    write_file("maze", example.lesson.text)
+    expect run_command("maze --bites {example.lesson.bites} --out race.svg")
+      == CommandResult { stderr: "{example.summary}\n" }
+    saved = svg.shapes(read_file("race.svg") else panic("it was saved"))
+    expect svg.only(saved, "desc").text == example.summary
+    expect without_times(saved) == without_times(viewer.drawn(example.lesson))
   })
 }
 

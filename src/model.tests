@@ -10,6 +10,13 @@ pub data Way {
   left: Int,
   from: Place? = none,
   found_at: Int = 0,  // The tick, or 0 for the start.
+  ticket: Int = 0,    // How many ways joined the list before this one.
+}
+
+// What puts a list in order. The first number that differs between two ways decides.
+pub fn Way.priority(self, method: Method) -> (Int, Int, Int, Int) {
+  if method is :breadth_first { return (0, 0, 0, @ticket) }
+  (@distance + @left, @place.bites, @left, @ticket)
 }
 
 pub data Run {
@@ -28,7 +35,7 @@ pub fn run(lesson: Lesson, method: Method) -> Run {
 
   var waiting: List<Way> = [first], known: List<Way> = [first], lists = List<List<Way>>()
   while not waiting.is_empty() {
-    waiting.sort_by(way => (way.distance + way.left, way.left))
+    waiting.sort_by(way => way.priority(method))
     lists.push(waiting)
     taken = waiting.remove(0)
     here = taken.place.square
@@ -50,6 +57,7 @@ pub fn run(lesson: Lesson, method: Method) -> Run {
         left: left(method, square, goal),
         from: taken.place,
         found_at: lists.size,
+        ticket: known.size,
       }
 
       waiting.retain(other => other.place != place)

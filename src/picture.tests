@@ -99,4 +99,17 @@ test "the pause says how a tie was broken" {
   expect svg_of("G.S..", 0).contains("D1 before B1: tied at 1, but it joined first")
 }
 
+test "the pause says when bites broke a tie" {
+  expect texts(drawn(Lesson { text: ".S\nG#", bites: 1 }), "reason") == [
+    "B2 with 1 bite before A1: it joined the list first",
+    "A1 before B2 with 1 bite: tied at 1, but fewer bites",
+    "A1 before B2 with 1 bite: tied at 2, but fewer bites",
+  ]
+}
+
+test "bites are the reason even if the square is nearer the goal too" {
+  expect texts(drawn(Lesson { text: "#G\nS.", bites: 1 }), "reason")[2]
+    == "B1 before A1 with 1 bite: tied at 2, but fewer bites"
+}
+
 test "searches that never disagree never pause" { expect not svg_of("S.G", 0).contains("Paused") }

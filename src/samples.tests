@@ -55,7 +55,6 @@ pub const farm: Str = embed "../mazes/farm.txt"
 // These have what random lessons seldom do.
 pub fn hard_lessons() -> List<Lesson> {
   [
-    Lesson { text: farm, bites: 2 },
     Lesson { text: "S2345\nG9876", bites: 0 },  // Every depth of mud.
     Lesson { text: "S2#G\n....", bites: 0 },  // A* finds a cheaper way to B2.
     Lesson { text: "S#####G", bites: 5 },  // The maps just need a second row.
@@ -64,5 +63,85 @@ pub fn hard_lessons() -> List<Lesson> {
     Lesson { text: "S{"9".repeat(13)}G\n{"9".repeat(15)}", bites: 0 },  // Ranks pass 100.
     Lesson { text: "S{".~#".repeat(10)}.\n{"2..".repeat(10)}#G", bites: 3 },  // Tiny squares.
     Lesson { text: "S.\n{".#\n~.\n".repeat(10)}#G", bites: 1 },  // Taller than the waiting list.
+  ] + examples().map(example => example.lesson)
+}
+
+// Races whose results the owner gave, most of them with a tie that bites break.
+pub data Example { lesson: Lesson, summary: Text }
+
+pub fn examples() -> List<Example> {
+  [
+    Example {
+      lesson: Lesson { text: ".S\nG#\n", bites: 1 },
+      summary: """
+        Breadth-first: cost 2, 2 steps, 1 bite, after 4 ticks
+        Dijkstra:      cost 2, 2 steps, 0 bites, after 4 ticks
+        A*:            cost 2, 2 steps, 0 bites, after 3 ticks
+        They first disagree at tick 2: Breadth-first takes B2 with 1 bite, Dijkstra takes A1, A* takes A1.
+        """,
+    },
+    Example {
+      lesson: Lesson { text: "S.#\n.#.\n..G\n", bites: 1 },
+      summary: """
+        Breadth-first: cost 4, 4 steps, 1 bite, after 10 ticks
+        Dijkstra:      cost 4, 4 steps, 0 bites, after 9 ticks
+        A*:            cost 4, 4 steps, 0 bites, after 6 ticks
+        They first disagree at tick 4: Breadth-first takes C1 with 1 bite, Dijkstra takes A3, A* takes A3.
+        """,
+    },
+    Example {
+      lesson: Lesson { text: "S#G\n...\n", bites: 1 },
+      summary: """
+        Breadth-first: cost 2, 2 steps, 1 bite, after 4 ticks
+        Dijkstra:      cost 2, 2 steps, 1 bite, after 5 ticks
+        A*:            cost 2, 2 steps, 1 bite, after 3 ticks
+        They first disagree at tick 2: Breadth-first takes B1 with 1 bite, Dijkstra takes A2, A* takes B1 with 1 bite.
+        """,
+    },
+    Example {
+      lesson: Lesson { text: "S##\n#.#\n..G\n", bites: 3 },
+      summary: """
+        Breadth-first: cost 4, 4 steps, 3 bites, after 10 ticks
+        Dijkstra:      cost 4, 4 steps, 1 bite, after 9 ticks
+        A*:            cost 4, 4 steps, 1 bite, after 5 ticks
+        They first disagree at tick 3: Breadth-first takes A2 with 1 bite, Dijkstra takes A2 with 1 bite, A* takes B2 with 1 bite.
+        """,
+    },
+    Example {
+      lesson: Lesson { text: "S#.\n2#.\n..G\n", bites: 2 },
+      summary: """
+        Breadth-first: cost 4, 4 steps, 1 bite, after 12 ticks
+        Dijkstra:      cost 4, 4 steps, 1 bite, after 11 ticks
+        A*:            cost 4, 4 steps, 1 bite, after 5 ticks
+        They first disagree at tick 3: Breadth-first takes A2, Dijkstra takes A2, A* takes C1 with 1 bite.
+        """,
+    },
+    Example {
+      lesson: Lesson { text: farm, bites: 2 },
+      summary: """
+        Breadth-first: cost 30, 14 steps, 2 bites, after 114 ticks
+        Dijkstra:      cost 14, 14 steps, 2 bites, after 73 ticks
+        A*:            cost 14, 14 steps, 2 bites, after 29 ticks
+        They first disagree at tick 2: Breadth-first takes B3, Dijkstra takes A4, A* takes A2.
+        """,
+    },
+    Example {
+      lesson: Lesson { text: "S9G\n.#.\n...\n", bites: 0 },
+      summary: """
+        Breadth-first: cost 10, 2 steps, 0 bites, after 4 ticks
+        Dijkstra:      cost 6, 6 steps, 0 bites, after 7 ticks
+        A*:            cost 6, 6 steps, 0 bites, after 7 ticks
+        They first disagree at tick 2: Breadth-first takes B1, Dijkstra takes A2, A* takes A2.
+        """,
+    },
+    Example {
+      lesson: Lesson { text: "S.#.#.\n.9#.#G\n", bites: 1 },
+      summary: """
+        Breadth-first: unreachable, after 8 ticks
+        Dijkstra:      unreachable, after 8 ticks
+        A*:            unreachable, after 8 ticks
+        They first disagree at tick 5: Breadth-first takes B2, Dijkstra takes D1 with 1 bite, A* takes D1 with 1 bite.
+        """,
+    },
   ]
 }

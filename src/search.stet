@@ -1,4 +1,4 @@
-// One search, which takes a square at a time. The three methods differ only in how they rank the
+// One search, which takes a square at a time. The three methods differ only in how they order the
 // squares that are waiting.
 part proofs/trail, proofs/shortest, proofs/ending, proofs/loops
 
@@ -7,10 +7,10 @@ import ./rules {
   bites_of, cost_of, end_of, has_no_loop, is_corn, is_route, is_walk, price, touches,
 }
 
-pub table Method | title: Str      | weighs_mud: Bool | looks_ahead: Bool {
-  breadth_first  | "Breadth-first" | false            | false
-  dijkstra       | "Dijkstra"      | true             | false
-  a_star         | "A*"            | true             | true
+pub table Method | title: Str      | weighs_mud: Bool | saves_bites: Bool | looks_ahead: Bool {
+  breadth_first  | "Breadth-first" | false            | false             | false
+  dijkstra       | "Dijkstra"      | true             | true              | false
+  a_star         | "A*"            | true             | true              | true
 }
 
 // A square in one layer. The layer is the number of bites that were used to get there.
@@ -25,9 +25,11 @@ pub data Entry {
 
 pub fn Entry.rank(self) -> Int { @distance + @estimate }
 
-// Of two entries with the same rank, the one that seems nearer to the goal goes first.
-fn Entry.goes_before(self, other: Entry) -> Bool {
-  (@rank(), @estimate) < (other.rank(), other.estimate)
+// Of two entries with the same rank, the one with fewer bites goes first, and then the one that
+// seems nearer to the goal.
+fn Entry.goes_before(self, other: Entry, method: Method) -> Bool {
+  if not method.saves_bites { return @rank() < other.rank() }
+  (@rank(), @place.bites, @estimate) < (other.rank(), other.place.bites, other.estimate)
 }
 
 pub data Route {
@@ -212,7 +214,7 @@ pub fn Search.tick(edit self) -> List<Entry> {
     prove beats(next, old @waiting) and beats(next, old @taken)
     prove was_better(@taken, next)
     @shortest[next.place] = next.distance
-    line_up(edit @waiting, next)
+    line_up(edit @waiting, next, @method)
     joined.push(next)
   }
 
@@ -234,7 +236,7 @@ fn is_matched(shortest: Map<Place, Int>, place: Place, distance: Int) -> Bool {
 
 // Puts `entry` behind those that it ties with, which makes breadth-first's list a plain queue. If
 // its place was already waiting, by a longer way, the old entry goes.
-fn line_up(edit waiting: List<Entry>, entry: Entry) {
+fn line_up(edit waiting: List<Entry>, entry: Entry, method: Method) {
   proved require rank_fits(entry) and every other in waiting { rank_fits(other) }
 
   claim every other in waiting { other == entry or (old waiting).has(other) }
@@ -244,7 +246,7 @@ fn line_up(edit waiting: List<Entry>, entry: Entry) {
   claim if has_no_repeats(old waiting) { has_no_repeats(waiting) }
 
   waiting.retain(other => other.place != entry.place)
-  position = waiting.find_where(other => entry.goes_before(other)) else waiting.size
+  position = waiting.find_where(other => entry.goes_before(other, method)) else waiting.size
   waiting.insert(position, entry)
 }
 

@@ -1,4 +1,4 @@
-import ./samples { FewBites, Side, random_maze }
+import ./samples { FewBites, Side, random_lesson, random_maze }
 
 fn finish(field: Maze, method: Method, bites: Size) -> Search {
   var search = Search(field, method, bites)
@@ -26,6 +26,11 @@ test "a cow saves her bite for the wall that she can't walk around" {
   expect solve("S#.#G\n...##", each(Method.all), 1) == "A2 B2 C2 C1 D1 E1, cost 6, bites 1"
 }
 
+test "only breadth-first eats a wall that she could walk around at the same cost" {
+  expect solve(".S\nG#", :breadth_first, 1) == "B2 A2, cost 2, bites 1"
+  expect solve(".S\nG#", each(:dijkstra, :a_star), 1) == "A1 A2, cost 2, bites 0"
+}
+
 test "A* moves a waiting square up when it finds a cheaper way there" {
   var search = Search(maze.parse("S2#G\n...."), :a_star, 0), lists = List<Text>()
   for _ in 0..3 {
@@ -40,6 +45,12 @@ fn after_ticks(text: Str, method: Method, bites: Size, ticks: Int) -> Search {
   var search = Search(maze.parse(text), method, bites)
   for _ in 0..ticks { _ = search.tick() }
   search
+}
+
+test "among equal ranks, A* puts fewer bites ahead of a lower estimate" {
+  waiting = after_ticks("S.#\n.#.\n..G", :a_star, 1, 2).waiting
+  expect waiting.map(entry => (entry.place.square.name(), entry.rank(), entry.estimate))
+    == [("A2", 4, 3), ("C1", 4, 2), ("B2", 4, 2)]
 }
 
 // The bites and the distance of each entry for one square.
@@ -99,6 +110,13 @@ test "each route is as good as a slow model's" (
     == least_distance(field, bites, true)
   expect finish(field, :dijkstra, bites).route()?.cost == least_distance(field, bites, false)
   expect finish(field, :a_star, bites).route()?.cost == least_distance(field, bites, false)
+}
+
+test "a cheapest route can't be had with a bite fewer" (seed: u32) {
+  lesson = random_lesson(seed)
+  field = maze.parse(lesson.text)
+  route = finish(field, each(:dijkstra, :a_star), lesson.bites).route() else return
+  expect route.bites == 0 or least_distance(field, route.bites - 1, false) != route.cost
 }
 
 test "a route can be walked" (

@@ -30,6 +30,8 @@ pub fn reason(race: Race, lane: Lane, tick: Int) -> Text {
     "it joined the list first"
   } else if taken.rank() < rival.rank() {
     "{taken.rank()} beats {rival.rank()}"
+  } else if taken.place.bites < rival.place.bites {
+    "tied at {taken.rank()}, but fewer bites"
   } else if taken.estimate < rival.estimate {
     "tied at {taken.rank()}, but nearer the goal"
   } else {
