@@ -74,6 +74,9 @@ Proved of the searches, for every maze and number of bites:
   more bites than allowed, and has the cost and the bites that are recorded for it.
 - No allowed route is cheaper than Dijkstra's or A*'s, so their costs are equal. None has fewer
   steps than breadth-first's.
+- Of the cheapest allowed routes, none uses fewer bites than Dijkstra's or A*'s, so their bites are
+  equal too.
+- When Dijkstra takes a square in a layer, every walk to it with fewer bites costs more.
 - A search ends without a route exactly when there's no allowed route.
 
 Proved of the maze, the clock and the layout:
@@ -97,12 +100,13 @@ text. These are only tested:
   - Each frame's lists, ranks, cows, tracks, clock and pause match a plain search's
     (src/frames.tests).
   - One race is played in Chromium. Colors, the sprites' art and other browsers aren't checked.
-- **Ties, and the lists that are recorded at each tick,** against that plain search
-  (src/model.tests).
+- **The order of ties, the reasons at the pause, and the lists that are recorded at each tick,**
+  against that plain search (src/model.tests).
 - **The options, and refusing to overwrite a maze.** It's proved that a run writes one file at most,
-  and only after its path has passed the check. That the check recognizes a maze is only tested
-  (test/overwrite.py). It can't stop a shell's `> maze`, which empties the file before the command
-  starts. Nor does it know a file that becomes a maze only when a pipe rewrites it.
+  and only after its path has passed the check. That the check recognizes a maze
+  (test/overwrite.py) and leaves an unreadable file alone (src/main.tests) is only tested. It can't
+  stop a shell's `> maze`, which empties the file before the command starts. Nor does it know a file
+  that becomes a maze only when a pipe rewrites it.
 
 Checked at run time: the ranges of the options, and the indexes and arithmetic of reading and
 drawing.

@@ -1,7 +1,10 @@
 // The three searches side by side, recorded tick by tick.
 import ./maze { Maze, Square }
 import ./rules { is_route }
-import ./search { Entry, Method, Place, Route, Search, is_best, is_honest, place_count }
+import ./search {
+  Entry, Method, Place, Route, Search, is_best, is_honest, is_worth_its_bites,
+  next_is_worth_its_bites, place_count, wastes_no_bite,
+}
 
 // How many entries of a waiting list are recorded at each tick.
 pub const front_size = 8
@@ -23,6 +26,11 @@ pub data Race { maze: Maze, bites_allowed: Size, lanes: List<Lane> }
 spec fn is_right(maze: Maze, bites_allowed: Int, lane: Lane) -> Bool {
   is_best(maze, lane.method, bites_allowed, lane.route)
     and if lane.route is some(route) { is_honest(maze, bites_allowed, route) } else { true }
+}
+
+spec fn saves_her_bites(maze: Maze, bites_allowed: Int, lane: Lane) -> Bool {
+  route = lane.route else return true
+  lane.method is :breadth_first or wastes_no_bite(maze, bites_allowed, route)
 }
 
 spec fn takes_each_place_once(maze: Maze, bites_allowed: Int, lane: Lane) -> Bool {
@@ -49,6 +57,10 @@ fn run_lane(maze: Maze, method: Method, bites_allowed: Size) -> Lane {
   claim every turn in result.turns { takes_the_lowest(turn) }
   claim stops_at_the_goal(maze, result)
   claim takes_each_place_once(maze, bites_allowed, result)
+  claim saves_her_bites(maze, bites_allowed, result)
+  claim if method is :dijkstra {
+    every turn in result.turns { is_worth_its_bites(maze, turn.taken) }
+  }
 
   var search = Search(maze, method, bites_allowed), turns = List<Turn>()
   while not search.is_finished() {
@@ -61,7 +73,11 @@ fn run_lane(maze: Maze, method: Method, bites_allowed: Size) -> Lane {
     // The turns record just what the search took.
     invariant turns.map(turn => turn.taken) == search.taken
     invariant every turn in turns { takes_the_lowest(turn) }
+    invariant if method is :dijkstra {
+      every turn in turns { is_worth_its_bites(maze, turn.taken) }
+    }
 
+    proof next_is_worth_its_bites(search)
     taken = search.waiting[0]
     front = copy search.waiting.first_items(front_size)
     waiting_count = search.waiting.size
@@ -81,6 +97,8 @@ pub fn run(maze: Maze, bites_allowed: Size) -> Race {
   }
 
   claim every lane in result.lanes { stops_at_the_goal(maze, lane) }
+  claim every lane in result.lanes { saves_her_bites(maze, bites_allowed, lane) }
+  claim every turn in result.lanes[1].turns { is_worth_its_bites(maze, turn.taken) }
   claim terminates
   claim never panics
 
@@ -95,6 +113,11 @@ pub fn run(maze: Maze, bites_allowed: Size) -> Race {
 pub proof fn dijkstra_and_a_star_cost_the_same(maze: Maze, bites_allowed: Size) {
   claim run(maze, bites_allowed).lanes[1].route?.cost
     == run(maze, bites_allowed).lanes[2].route?.cost
+}
+
+pub proof fn dijkstra_and_a_star_eat_the_same(maze: Maze, bites_allowed: Size) {
+  claim run(maze, bites_allowed).lanes[1].route?.bites
+    == run(maze, bites_allowed).lanes[2].route?.bites
 }
 
 pub proof fn no_cow_overeats(maze: Maze, bites_allowed: Size) {

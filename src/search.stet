@@ -1,6 +1,6 @@
 // One search, which takes a square at a time. The three methods differ only in how they order the
 // squares that are waiting.
-part proofs/trail, proofs/shortest, proofs/ending, proofs/loops
+part proofs/trail, proofs/shortest, proofs/ending, proofs/loops, proofs/layers
 
 import ./maze { Maze, Square }
 import ./rules {
@@ -50,7 +50,7 @@ pub type Search {
   claim every entry in @waiting { follows(@maze, @method, @taken, @taken.size, entry) }
   claim every entry in @waiting { entry.place.bites <= @bites_allowed }
   claim every entry in @taken { entry.place.bites <= @bites_allowed }
-  claim is_in_order(@waiting)
+  claim is_in_order(@method, @waiting)
   claim every entry in @waiting {
     entry.estimate == steps_left(@maze, @method, entry.place.square)
   }
@@ -58,7 +58,7 @@ pub type Search {
   claim is_listed(@shortest, @waiting, @taken)
   claim every index, entry in @taken {
     if entry.place.square == @maze.goal {
-      index == @taken.size - 1 and every other in @waiting { rank_of(other) >= entry.distance }
+      index == @taken.size - 1
     } else {
       is_explored(@maze, @method, @bites_allowed, @shortest, entry)
     }
@@ -70,9 +70,10 @@ pub type Search {
   }
   claim every entry in @taken {
     every other in @waiting {
-      entry.place != other.place and rank_of(entry) <= rank_of(other)
+      entry.place != other.place and may_precede(@method, entry, other)
     }
   }
+  claim every entry in @waiting { needs_its_bites(@method, @shortest, entry) }
   claim every entry in @waiting { was_better(@taken, entry) }
   claim every entry in @taken { was_better(@taken, entry) }
   // No step costs more than 9, so a distance can't overflow.
@@ -103,6 +104,26 @@ pub spec fn is_best(maze: Maze, method: Method, bites_allowed: Int, found: Route
     if is_route(maze, bites_allowed, steps) {
       found is some(route)
         and length_of(maze, method, route.steps) <= length_of(maze, method, steps)
+    }
+  }
+}
+
+// No allowed route that's as cheap as this one uses fewer bites.
+pub spec fn wastes_no_bite(maze: Maze, bites_allowed: Int, route: Route) -> Bool {
+  every steps: List<Square> {
+    if is_route(maze, bites_allowed, steps) and cost_of(maze, steps) <= route.cost {
+      bites_of(maze, steps) >= route.bites
+    }
+  }
+}
+
+// Every walk to this entry's square that uses fewer bites costs more.
+pub spec fn is_worth_its_bites(maze: Maze, entry: Entry) -> Bool {
+  every steps: List<Square> {
+    if is_walk(maze, steps)
+        and end_of(maze, steps) == entry.place.square
+        and bites_of(maze, steps) < entry.place.bites {
+      cost_of(maze, steps) > entry.distance
     }
   }
 }
@@ -159,7 +180,7 @@ pub fn Search.tick(edit self) -> List<Entry> {
   entry = @waiting.remove(0)
   @taken.push(entry)
   proof places_run_out(@maze, @bites_allowed, @taken)
-  prove every earlier in @taken { rank_of(earlier) <= rank_of(entry) }
+  prove every earlier in @taken { may_precede(@method, earlier, entry) }
   var joined = List<Entry>()
   if entry.place.square == @maze.goal { return joined }
 
@@ -167,7 +188,7 @@ pub fn Search.tick(edit self) -> List<Entry> {
   for tried, square in neighbors {
     invariant every other in (old @waiting)[1..] { is_waiting(@waiting, other.place) }
     invariant every other in @waiting { (old @waiting)[1..].has(other) or joined.has(other) }
-    invariant is_in_order(@waiting)
+    invariant is_in_order(@method, @waiting)
     invariant every other in @waiting {
       other.estimate == steps_left(@maze, @method, other.place.square)
     }
@@ -184,7 +205,8 @@ pub fn Search.tick(edit self) -> List<Entry> {
 
     invariant are_recorded(@shortest, @waiting) and are_recorded(@shortest, @taken)
     invariant has_no_repeats(@waiting)
-    invariant every other in @waiting { rank_of(entry) <= rank_of(other) }
+    invariant every other in @waiting { may_precede(@method, entry, other) }
+    invariant every other in @waiting { needs_its_bites(@method, @shortest, other) }
     invariant every earlier in @taken {
       every other in @waiting { earlier.place != other.place }
     }
@@ -209,7 +231,13 @@ pub fn Search.tick(edit self) -> List<Entry> {
 
     if is_matched(@shortest, next.place, next.distance) { continue }
 
-    prove rank_of(entry) <= rank_of(next)
+    prove may_precede(@method, entry, next)
+    prove every other in @waiting {
+      if @method is :dijkstra and other.place.square == square and bites < other.place.bites {
+        other.distance < next.distance
+      }
+    }
+
     prove every earlier in @taken { earlier.place != next.place }
     prove beats(next, old @waiting) and beats(next, old @taken)
     prove was_better(@taken, next)
@@ -242,7 +270,7 @@ fn line_up(edit waiting: List<Entry>, entry: Entry, method: Method) {
   claim every other in waiting { other == entry or (old waiting).has(other) }
   claim waiting.has(entry)
   claim every other in old waiting { other.place == entry.place or waiting.has(other) }
-  claim if is_in_order(old waiting) { is_in_order(waiting) }
+  claim if is_in_order(method, old waiting) { is_in_order(method, waiting) }
   claim if has_no_repeats(old waiting) { has_no_repeats(waiting) }
 
   waiting.retain(other => other.place != entry.place)
@@ -255,13 +283,16 @@ pub fn Search.route(self) -> Route? {
   claim (result is not none) == @has_arrived()
   claim if result is some(route) { is_honest(@maze, @bites_allowed, route) }
   claim if @is_finished() { is_best(@maze, @method, @bites_allowed, result) }
+  claim if @method is not :breadth_first and result is some(route) {
+    wastes_no_bite(@maze, @bites_allowed, route)
+  }
 
   if not @has_arrived() {
     prove every steps: List<Square> {
       if @waiting.is_empty() { not is_route(@maze, @bites_allowed, steps) }
     } by {
       if is_route(@maze, @bites_allowed, steps) {
-        no_shorter_route(self, length_of(@maze, @method, steps) + 1, steps)
+        no_shorter_route(self, length_of(@maze, @method, steps) + 1, 0, steps)
       }
     }
 
@@ -293,7 +324,15 @@ pub fn Search.route(self) -> Route? {
   prove every steps: List<Square> {
     if is_route(@maze, @bites_allowed, steps) { length_of(@maze, @method, steps) >= distance }
   } by {
-    no_shorter_route(self, distance, steps)
+    no_shorter_route(self, distance, 0, steps)
+  }
+
+  prove every steps: List<Square> {
+    if @method is not :breadth_first and is_route(@maze, @bites_allowed, steps) {
+      not is_below(cost_of(@maze, steps), bites_of(@maze, steps), distance, route.bites)
+    }
+  } by {
+    no_shorter_route(self, distance, route.bites, steps)
   }
 
   route

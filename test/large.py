@@ -10,18 +10,19 @@ rows[0][0], rows[-1][-1] = "S", "G"
 
 
 def least(prices):
+    """The least distance to the goal, and the fewest bites that it can be had with."""
     waiting, seen = [(0, 0, 0, 0)], set()
     while True:
-        distance, row, column, bites = heapq.heappop(waiting)
+        distance, bites, row, column = heapq.heappop(waiting)
         if bites > BITES or (row, column, bites) in seen:
             continue
         if rows[row][column] == "G":
-            return distance
+            return distance, bites
         seen.add((row, column, bites))
         for r, c in (row + 1, column), (row - 1, column), (row, column + 1), (row, column - 1):
             if 0 <= r < SIDE and 0 <= c < SIDE:
                 symbol = rows[r][c]
-                step = (distance + prices.get(symbol, 1), r, c, bites + (symbol == "#"))
+                step = (distance + prices.get(symbol, 1), bites + (symbol == "#"), r, c)
                 heapq.heappush(waiting, step)
 
 
@@ -34,6 +35,6 @@ breadth_first, dijkstra, a_star = (
     [int(number) for number in found]
     for found in re.findall(r"cost (\d+), (\d+) steps, (\d+) bites?", summary)
 )
-assert breadth_first[1] == least({}), summary
-assert dijkstra[0] == a_star[0] == least({"~": 5, "9": 9}), summary
+assert breadth_first[1] == least({})[0], summary
+assert (dijkstra[0], dijkstra[2]) == (a_star[0], a_star[2]) == least({"~": 5, "9": 9}), summary
 assert max(breadth_first[2], dijkstra[2], a_star[2]) <= BITES, summary

@@ -1,6 +1,7 @@
 // Why no route is missed. Follow any allowed walk from the start: each part of it is matched by an
 // entry that was taken, until one is matched by an entry that's still waiting. That entry's rank is
-// no more than the whole walk's length, and the search took the goal ahead of it.
+// no more than the whole walk's length, and the search took the goal ahead of it. Nor has it more
+// bites than the walk, so the same argument shows that no bite is wasted.
 part of search
 
 spec fn steps_left(maze: Maze, method: Method, square: Square) -> Int {
@@ -10,9 +11,20 @@ spec fn steps_left(maze: Maze, method: Method, square: Square) -> Int {
 
 spec fn rank_of(entry: Entry) -> Int { entry.distance + entry.estimate }
 
-spec fn is_in_order(waiting: [Entry]) -> Bool {
+// Compares ranks, and then bites. With a `bite_bound` of 0, only the rank counts.
+spec fn is_below(rank: Int, bites: Int, bound: Int, bite_bound: Int) -> Bool {
+  rank < bound or (rank == bound and bites < bite_bound)
+}
+
+spec fn may_precede(method: Method, first: Entry, second: Entry) -> Bool {
+  rank_of(first) < rank_of(second)
+    or (rank_of(first) == rank_of(second)
+      and (method is :breadth_first or first.place.bites <= second.place.bites))
+}
+
+spec fn is_in_order(method: Method, waiting: [Entry]) -> Bool {
   every i in 0..waiting.size {
-    every j in i..waiting.size { rank_of(waiting[i]) <= rank_of(waiting[j]) }
+    every j in i..waiting.size { may_precede(method, waiting[i], waiting[j]) }
   }
 }
 
@@ -63,20 +75,28 @@ spec fn is_explored(
   }
 }
 
-// No entry that's waiting, and none that reached the goal, has a rank below `bound`.
-spec fn is_done_below(search: Search, bound: Int) -> Bool {
-  (every entry in search.waiting { rank_of(entry) >= bound })
+// No entry that's waiting, and none that reached the goal, is below the bounds.
+spec fn is_done_below(search: Search, bound: Int, bite_bound: Int) -> Bool {
+  (every entry in search.waiting {
+    not is_below(rank_of(entry), entry.place.bites, bound, bite_bound)
+  })
     and (every entry in search.taken {
-      if entry.place.square == search.maze.goal { entry.distance >= bound }
+      if entry.place.square == search.maze.goal {
+        not is_below(entry.distance, entry.place.bites, bound, bite_bound)
+      }
     })
 }
 
-proof fn short_walks_were_taken(search: Search, bound: Int, steps: [Square]) {
-  require is_done_below(search, bound)
+proof fn short_walks_were_taken(search: Search, bound: Int, bite_bound: Int, steps: [Square]) {
+  require is_done_below(search, bound, bite_bound)
   require is_walk(search.maze, steps), bites_of(search.maze, steps) <= search.bites_allowed
-  require length_of(search.maze, search.method, steps)
-      + steps_left(search.maze, search.method, end_of(search.maze, steps))
-    < bound
+  require is_below(
+    length_of(search.maze, search.method, steps)
+      + steps_left(search.maze, search.method, end_of(search.maze, steps)),
+    bites_of(search.maze, steps),
+    bound,
+    bite_bound,
+  )
   decreases steps.size
 
   claim any entry in search.taken {
@@ -91,7 +111,7 @@ proof fn short_walks_were_taken(search: Search, bound: Int, steps: [Square]) {
 
     // This is why A* is right: a step costs at least 1, and lowers the estimate by at most 1.
     prove steps_left(maze, method, end_of(maze, before)) <= steps_left(maze, method, last) + 1
-    short_walks_were_taken(search, bound, before)
+    short_walks_were_taken(search, bound, bite_bound, before)
     if search.taken.first_where(
       entry => entry.place.square == end_of(maze, before)
         and entry.place.bites <= bites_of(maze, before)
@@ -102,13 +122,16 @@ proof fn short_walks_were_taken(search: Search, bound: Int, steps: [Square]) {
   }
 }
 
-// The goal can't be reached in less than `bound`.
-proof fn no_shorter_route(search: Search, bound: Int, steps: [Square]) {
-  require is_done_below(search, bound), is_route(search.maze, search.bites_allowed, steps)
+// The goal can't be reached in less than `bound`, or in just that with fewer bites than
+// `bite_bound`.
+proof fn no_shorter_route(search: Search, bound: Int, bite_bound: Int, steps: [Square]) {
+  require is_done_below(search, bound, bite_bound),
+    is_route(search.maze, search.bites_allowed, steps)
 
-  claim length_of(search.maze, search.method, steps) >= bound
+  (length, bites) = (length_of(search.maze, search.method, steps), bites_of(search.maze, steps))
+  claim not is_below(length, bites, bound, bite_bound)
 
-  if length_of(search.maze, search.method, steps) < bound {
-    short_walks_were_taken(search, bound, steps)
+  if is_below(length, bites, bound, bite_bound) {
+    short_walks_were_taken(search, bound, bite_bound, steps)
   }
 }
