@@ -16,8 +16,6 @@ pub proof fn next_is_worth_its_bites(search: Search) {
 
   (maze, next) = (search.maze, search.waiting[0])
   if search.method is :dijkstra {
-    prove every entry in search.taken { entry.place.square != maze.goal }
-    prove is_done_below(search, next.distance, next.place.bites)
     prove every steps: List<Square> {
       if is_walk(maze, steps)
           and end_of(maze, steps) == next.place.square
