@@ -108,6 +108,6 @@ pub fn route(found: Route, maze: Maze, layout: Layout) -> Html {
 
   width = layout.cell / 6 + 1
   """
-    {eaten}<path d="{hops}" class="halo" stroke-width="5" opacity="0.7"/><path d="{hops}" class="hop"/><path d="{line}" class="halo" stroke-width="{width + 3}"/><path d="{line}" class="route" stroke-width="{width}"/>{sprite(:cow, layout.corner(place))}
+    {eaten}<path d="{hops}" class="halo" stroke-width="5" opacity="0.7"/><path d="{hops}" class="hop"/><path d="{line}" class="halo" stroke-width="{width + 3}"/><path d="{line}" class="route" stroke-width="{width}"/>
     """
 }

@@ -74,14 +74,21 @@ fn draw_lane<E>(lane: Lane, race: Race, layout: Layout, timeline: Timeline, put:
     put(timeline.onward(index + 1, maps.trodden(turn.taken.place, came_from, race.maze, layout)))
   }
 
+  // The route goes under the start and the waiting squares, so that it can't hide what they say.
+  finish = lane.turns.size + 1
+  if lane.route is some(found) {
+    put(timeline.onward(finish, maps.route(found, race.maze, layout)))
+  }
+
   put("{maps.landmarks(race.maze, layout)}\n")
   draw_frontier(lane, layout, timeline, put)
   for index, turn in lane.turns {
     put(timeline.during(index + 1, art.sprite(:cow, layout.corner(turn.taken.place))))
   }
 
-  if lane.route is some(found) {
-    put(timeline.onward(lane.turns.size + 1, maps.route(found, race.maze, layout)))
+  if lane.route is not none {
+    arrival = lane.turns[lane.turns.size - 1].taken.place
+    put(timeline.onward(finish, art.sprite(:cow, layout.corner(arrival))))
   }
 }
 

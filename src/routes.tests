@@ -2,7 +2,7 @@
 import ./maze { Square }
 import ./samples { Lesson, cost_of, hard_lessons, random_lesson }
 import ./search { Method, Place }
-import ./svg { of_kind, only }
+import ./svg { Shape, of_kind, only }
 import ./viewer { LaneView, drawn }
 
 data Walk { cost: Int = 0, steps: Int = 0, bites: Size = 0 }
@@ -28,6 +28,12 @@ fn walk_the_line(lesson: Lesson, strokes: [List<Place>]) -> Walk {
   walk
 }
 
+// A shape is painted over those that come before it.
+fn expect_over(shapes: [Shape], upper: [Str], lower: [Str]) {
+  first = shapes.find_where(shape => upper.has(shape.kind)) else panic("nothing is on top")
+  expect not shapes[first..].any(shape => lower.has(shape.kind))
+}
+
 fn expect_true_results(lesson: Lesson) {
   all = drawn(lesson)
   allowed = lesson.bites.with_noun("bite", "bites")
@@ -49,6 +55,9 @@ fn expect_true_results(lesson: Lesson) {
     (steps, bites) = (walk.steps.with_noun("step", "steps"), walk.bites.with_noun("bite", "bites"))
     expect lane.card() == ["Cost {walk.cost}", "{steps} and {bites}", "found in {ticks}"]
     expect summary.lines()[index] == "{title} cost {walk.cost}, {steps}, {bites}, after {ticks}"
+
+    expect_over(lane.shapes, ["#start", "rank", "#cow"], ["route", "hop", "halo"])
+    expect_over(lane.shapes, ["#cow"], ["#start", "#goal"])
 
     hops = lane.strokes(only(lane.shapes, "hop"))
     expect hops.size == walk.bites
