@@ -99,7 +99,8 @@ text. These are only tested:
     the summary give (src/routes.tests).
   - Each frame's lists, ranks, cows, tracks, clock and pause match a plain search's
     (src/frames.tests).
-  - One race is played in Chromium. Colors, the sprites' art and other browsers aren't checked.
+  - One race is played in Chromium. At the end of three more, its pixels show that no route or arc
+    touches a label (test/labels.py). Colors, the sprites' art and other browsers aren't checked.
 - **The order of ties, the reasons at the pause, and the lists that are recorded at each tick,**
   against that plain search (src/model.tests).
 - **The options, and refusing to overwrite a maze.** It's proved that a run writes one file at most,

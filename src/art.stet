@@ -6,15 +6,16 @@ import ./maze { Ground }
 
 pub const styles: Html = embed "styles.html"
 
-pub type Sprite = field | corn | start | goal | eaten | trodden | waiting | cow
+pub type Sprite = field | costs | axes | corn | start | goal | eaten | trodden | waiting | cow
 
 // Sprites are drawn 24 pixels wide, and scaled here to fill a square.
 pub fn sprites(cell: Int) -> Html {
   scale = (F64(cell) / 24.0).to_fixed(4)
   var mud = List<Html>()
-  for cost in 2..=9 {
+  for amount in 2..=9 {
     mud.push("""
-      <g id="mud{cost}" transform="scale({scale})"><rect width="24" height="24" fill="#7a4a21" opacity="0.{cost * 6 + 28}"/><path d="M12 8q2-2 4 0t4 0M4 18q2-2 4 0t4 0" fill="none" stroke="#4d2c10" opacity="0.5"/><text x="4" y="8" class="mud">{cost}</text></g>
+      <g id="mud{amount}" transform="scale({scale})"><rect width="24" height="24" fill="#7a4a21" opacity="0.{amount * 6 + 28}"/><path d="M12 8q2-2 4 0t4 0M4 18q2-2 4 0t4 0" fill="none" stroke="#4d2c10" opacity="0.5"/></g>
+      <g id="cost{amount}" transform="scale({scale})"><text x="4" y="8" class="mud">{amount}</text></g>
 
       """)
   }
@@ -41,6 +42,12 @@ pub fn ground(it: Ground, at: Point) -> Html {
   }
 }
 
+// The number on a patch of mud. It's apart from the patch, so that lines can pass between them.
+pub fn cost(it: Ground, at: Point) -> Html {
+  :mud(amount) = it else return ""
+  "<use href='#cost{amount}' x='{at.x}' y='{at.y}'/>"
+}
+
 const explained: List<(Sprite, Text)> = [
   (:corn, "corn: costs 1 and a bite"),
   (:eaten, "eaten corn"),
@@ -54,7 +61,8 @@ const explained: List<(Sprite, Text)> = [
 // The key under the title. Its sprites are scaled back from a square's size to 20 pixels.
 pub fn legend(cell: Int) -> Html {
   origin = Point { x: 0, y: 0 }
-  var items: List<(Html, Str)> = [(ground(:mud(5), origin), "mud: costs its number")]
+  mud: Html = "{ground(:mud(5), origin)}{cost(:mud(5), origin)}"
+  var items: List<(Html, Str)> = [(mud, "mud: costs its number")]
   for (it, words) in explained { items.push((sprite(it, origin), words)) }
 
   scale = (20.0 / F64(cell)).to_fixed(4)

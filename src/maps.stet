@@ -1,19 +1,22 @@
 // Draws the maze, and what a search does in its layers.
 import markup
-import ./art { sprite }
+import ./art { Sprite, sprite }
 import ./layout { Layout, Point }
 import ./maze { Maze, Square, column_name }
 import ./search { Entry, Place, Route }
 import ./wording
 
-// Defines the maze once, as a sprite that every layer of every lane uses.
-pub fn field_sprite(maze: Maze, cell: Int) -> Html {
+// Defines the maze once, as sprites that every layer of every lane uses: its ground, the costs of
+// its mud, and the labels of its columns and rows.
+pub fn maze_sprites(maze: Maze, cell: Int) -> Html {
   (width, height) = (maze.width() * cell, maze.height() * cell)
-  var parts = List<Html>(), grid = ""
+  var parts = List<Html>(), costs = List<Html>(), axes = List<Html>(), grid = ""
   for row in 0..maze.height() {
     for column in 0..maze.width() {
       ground = maze.ground(Square { row, column }) else panic("a maze is a rectangle")
-      parts.push(art.ground(ground, Point { x: column * cell, y: row * cell }))
+      at = Point { x: column * cell, y: row * cell }
+      parts.push(art.ground(ground, at))
+      costs.push(art.cost(ground, at))
     }
   }
 
@@ -24,28 +27,35 @@ pub fn field_sprite(maze: Maze, cell: Int) -> Html {
   stride = if cell < 16 { 2 } else { 1 }
   for column in 0..maze.width() by stride {
     x = column * cell + cell / 2
-    parts.push(
-      "<text x='{x}' y='-4' class='axis' text-anchor='middle'>{column_name(column)}</text>"
-    )
+    axes.push("<text x='{x}' y='-4' class='axis' text-anchor='middle'>{column_name(column)}</text>")
   }
 
   for row in 0..maze.height() by stride {
     y = row * cell + cell / 2 + 4
-    parts.push("<text x='-4' y='{y}' class='axis' text-anchor='end'>{row + 1}</text>")
+    axes.push("<text x='-4' y='{y}' class='axis' text-anchor='end'>{row + 1}</text>")
   }
 
   """
     <g id="field"><rect width="{width}" height="{height}" fill="#f8efd4"/>{parts}<path d="{grid}" stroke="#33302a" opacity="0.12"/></g>
+    <g id="costs">{costs}</g>
+    <g id="axes">{axes}</g>
 
     """
 }
 
-pub fn layers(layout: Layout) -> Html {
+pub fn in_each_layer(it: Sprite, layout: Layout) -> Html {
+  var parts = List<Html>()
+  for layer in 0..layout.layer_count { parts.push(sprite(it, layout.map_corner(layer))) }
+  "{parts}\n"
+}
+
+// Each map's title, column letters and row numbers.
+pub fn labels(layout: Layout) -> Html {
   var parts = List<Html>()
   for layer in 0..layout.layer_count {
     at = layout.map_corner(layer)
     parts.push("""
-      <text x="{at.x}" y="{at.y - 19}" class="layer">{wording.bites(layer)} used</text>{sprite(:field, at)}
+      <text x="{at.x}" y="{at.y - 19}" class="layer">{wording.bites(layer)} used</text>{sprite(:axes, at)}
 
       """)
   }

@@ -12,15 +12,23 @@ fn drawn_ground(all: [Shape], cell: Int) -> List<Text> {
     name = shape.kind.strip_prefix("#") else continue
     edit symbol = rows[shape.y / cell][shape.x / cell]
     expect (shape.x % cell, shape.y % cell, symbol) == (0, 0, ".")
-    symbol = if name == "corn" { "#" } else { svg.only(in_part(all, name), "mud").text }
+    symbol = if name == "corn" { "#" } else { name }
+  }
+
+  for shape in in_part(all, "costs") {
+    name = shape.kind.strip_prefix("#") else continue
+    number = svg.only(in_part(all, name), "mud").text
+    edit symbol = rows[shape.y / cell][shape.x / cell]
+    expect (shape.x % cell, shape.y % cell, symbol) == (0, 0, "mud{number}")
+    symbol = number
   }
 
   rows.map(row => row.join(""))
 }
 
 // The lists name squares by these labels.
-fn expect_labels(field: [Shape], lesson: Lesson, cell: Int) {
-  (labels, lines) = (of_kind(field, "axis"), lesson.text.lines())
+fn expect_labels(axes: [Shape], lesson: Lesson, cell: Int) {
+  (labels, lines) = (of_kind(axes, "axis"), lesson.text.lines())
   stride = if cell < 16 { 2 } else { 1 }
   var above = List<(Int, Text)>(), beside = List<(Int, Text)>()
   for column in 0..lines[0].size by stride { above.push((column, column_name(column))) }
@@ -34,16 +42,20 @@ fn expect_maze(lesson: Lesson) {
   cell = LaneView(all, :dijkstra).cell
   expect drawn_ground(all, cell).join("\n")
     == lesson.text.trim().replace("S", ".").replace("G", ".").replace("~", "5")
-  expect_labels(in_part(all, "field"), lesson, cell)
+  expect_labels(in_part(all, "axes"), lesson, cell)
 
   // A sprite is 24 pixels wide until it's scaled, and has to fill one square.
-  for name in ["corn", "mud5", "start", "goal", "eaten", "trodden", "waiting", "cow"] {
+  for name in ["corn", "mud5", "cost5", "start", "goal", "eaten", "trodden", "waiting", "cow"] {
     group = all.first_where(shape => shape.part == name and shape.attribute("id") is not none)
     expect group?.attribute("transform") == "scale({(F64(cell) / 24.0).to_fixed(4)})"
   }
 
   for method in Method.all {
     lane = LaneView(all, method)
+    for overlay in ["#costs", "#axes"] {
+      expect lane.places(lane.shapes, overlay) == lane.places(lane.shapes, "#field")
+    }
+
     expect lane.places(lane.shapes, "#start") == [Place { square: lesson.find('S'), bites: 0 }]
     expect lane.places(lane.shapes, "#goal")
       == List.filled_by(lane.maps.size, bites => Place { square: lesson.find('G'), bites })

@@ -19,7 +19,7 @@ pub fn draw<E>(race: Race, tick_time: TickTime, pause_time: PauseTime, put: fn(H
     <title>Searches race through corn</title>
     <desc>{wording.summary(race)}</desc>
     {art.styles}<defs>
-    {art.sprites(layout.cell)}{maps.field_sprite(race.maze, layout.cell)}</defs>
+    {art.sprites(layout.cell)}{maps.maze_sprites(race.maze, layout.cell)}</defs>
     <rect width="{width}" height="{height}" fill="#f3eedf"/>
     <text x="{margin}" y="34" class="title">Searches race through corn</text>
     <text x="356" y="34" class="note">Each cow is allowed {wording.bites(race.bites_allowed)}.</text>
@@ -38,6 +38,8 @@ pub fn draw<E>(race: Race, tick_time: TickTime, pause_time: PauseTime, put: fn(H
       put(timeline.during(tick, pause.spotlight(race, lane, tick, layout)))
     }
 
+    // These come after all that can stray outside a map.
+    put(maps.labels(layout))
     draw_panel(lane, race, layout, timeline, put)
     put("</g>\n")
   }
@@ -66,7 +68,7 @@ fn draw_lane<E>(lane: Lane, race: Race, layout: Layout, timeline: Timeline, put:
   put("""
     <rect width="{layout.lane_width()}" height="{layout.lane_height()}" rx="10" fill="#fff"/>
     <text x="{margin}" y="26"><tspan class="name">{lane.method.title}</tspan><tspan dx="10" class="note">{wording.rule(lane.method)}</tspan></text>
-    {maps.layers(layout)}
+    {maps.in_each_layer(:field, layout)}
     """)
 
   for index, turn in lane.turns {
@@ -74,7 +76,8 @@ fn draw_lane<E>(lane: Lane, race: Race, layout: Layout, timeline: Timeline, put:
     put(timeline.onward(index + 1, maps.trodden(turn.taken.place, came_from, race.maze, layout)))
   }
 
-  // The route goes under the start and the waiting squares, so that it can't hide what they say.
+  // The route goes under the mud's costs, the start and the waiting squares, so that it can't hide
+  // what they say.
   finish = lane.turns.size + 1
   if lane.route is some(found) {
     put(timeline.onward(finish, maps.route(found, race.maze, layout)))
@@ -82,6 +85,7 @@ fn draw_lane<E>(lane: Lane, race: Race, layout: Layout, timeline: Timeline, put:
 
   put("{maps.landmarks(race.maze, layout)}\n")
   draw_frontier(lane, layout, timeline, put)
+  put(maps.in_each_layer(:costs, layout))
   for index, turn in lane.turns {
     put(timeline.during(index + 1, art.sprite(:cow, layout.corner(turn.taken.place))))
   }

@@ -46,13 +46,17 @@ test "each lane states its own rule" {
 
 test "the key puts the right words after each sprite" {
   header = in_part(drawn(Lesson { text: "SG", bites: 0 }), "")
-  var key = List<Text>()
-  for index, shape in header {
-    if shape.kind.starts_with("#") { key.push("{shape.kind} {header[index + 2].text}") }
+  var key = List<Text>(), icons = ""
+  for shape in header {
+    if shape.kind.starts_with("#") { icons += "{shape.kind} " }
+    if not icons.is_empty() and not shape.text.is_empty() {
+      key.push(icons + shape.text)
+      icons = ""
+    }
   }
 
   expect key == [
-    "#mud5 mud: costs its number",
+    "#mud5 #cost5 mud: costs its number",
     "#corn corn: costs 1 and a bite",
     "#eaten eaten corn",
     "#start start",

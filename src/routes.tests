@@ -56,8 +56,10 @@ fn expect_true_results(lesson: Lesson) {
     expect lane.card() == ["Cost {walk.cost}", "{steps} and {bites}", "found in {ticks}"]
     expect summary.lines()[index] == "{title} cost {walk.cost}, {steps}, {bites}, after {ticks}"
 
-    expect_over(lane.shapes, ["#start", "rank", "#cow"], ["route", "hop", "halo"])
-    expect_over(lane.shapes, ["#cow"], ["#start", "#goal"])
+    expect_over(lane.shapes, ["#start", "rank", "#costs", "#cow"], ["route", "hop", "halo"])
+    expect_over(lane.shapes, ["#cow"], ["#start", "#goal", "#costs"])
+    expect_over(lane.shapes, ["#costs"], ["#waiting"])
+    expect_over(lane.shapes, ["layer", "#axes"], ["#cow", "circle"])
 
     hops = lane.strokes(only(lane.shapes, "hop"))
     expect hops.size == walk.bites

@@ -16,7 +16,9 @@ svg { font: 14px "Liberation Sans", Arial, Helvetica, sans-serif; fill: #33302a 
 .layer, .list { font-size: 13px; font-weight: bold }
 .axis { font-size: 10px; fill: #6b6455 }
 .mud, .start { font-size: 11px; font-weight: bold; fill: #fff; text-anchor: middle }
-.mud { font-size: 8px }
+.mud { font-size: 8px; stroke: #7a4a21; stroke-width: 1.6 }
+.layer, .axis { stroke: #fff; stroke-width: 4 }
+.layer, .axis, .mud { paint-order: stroke; stroke-linejoin: round }
 .rank { font-weight: bold; fill: currentColor; text-anchor: middle }
 .clock { font-size: 20px; font-weight: bold; text-anchor: end }
 .trail { stroke: currentColor; stroke-width: 1.5 }
