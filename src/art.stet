@@ -6,7 +6,18 @@ import ./maze { Ground }
 
 pub const styles: Html = embed "styles.html"
 
-pub type Sprite = field | costs | axes | corn | start | goal | eaten | trodden | waiting | cow
+pub type Sprite =
+  | field
+  | costs
+  | axes
+  | corn
+  | start
+  | goal
+  | eaten
+  | trodden
+  | waiting
+  | waiting_goal
+  | cow
 
 // Sprites are drawn 24 pixels wide, and scaled here to fill a square.
 pub fn sprites(cell: Int) -> Html {
@@ -27,6 +38,7 @@ pub fn sprites(cell: Int) -> Html {
     <g id="eaten" transform="scale({scale})"><rect width="24" height="24" fill="#dfe8b4"/><path d="M5 22v-5M10 22v-3M14 22v-6M19 22v-4" stroke="#3f7d32" stroke-width="2"/></g>
     <g id="trodden" transform="scale({scale})"><rect width="24" height="24" fill="currentColor" opacity="0.28"/><circle cx="12" cy="12" r="2" fill="currentColor"/></g>
     <g id="waiting" transform="scale({scale})"><circle cx="12" cy="12" r="9" fill="#fff" stroke="currentColor" stroke-width="2"/></g>
+    <g id="waiting_goal" transform="scale({scale})"><circle cx="12" cy="12" r="13.5" fill="#fff" stroke="currentColor" stroke-width="2"/><path d="M3 22V10L6 4L12 1L18 4L21 10V22Z" fill="#c62f21"/><path d="M9 21V14.5H15V21ZL15 14.5M9 14.5L15 21" fill="none" stroke="#fff" stroke-width="1"/></g>
     <g id="cow" transform="scale({scale})"><circle cx="12" cy="12" r="15" fill="currentColor"/><g stroke="#33302a" stroke-width="0.7" fill="#fff"><path d="M7 6Q3 4 5 0Q6 3 9 4M17 6Q21 4 19 0Q18 3 15 4" fill="#f3dfa2"/><ellipse cx="3" cy="9" rx="3.6" ry="2"/><ellipse cx="21" cy="9" rx="3.6" ry="2"/><rect x="5" y="3" width="14" height="17" rx="6.5"/><path d="M13 3.2Q19 4 19 12Q12 13 13 3.2" fill="#8d8478" stroke="none"/><ellipse cx="12" cy="18.5" rx="7.5" ry="4.8" fill="#f8b8c0"/></g><path d="M9 10v.6M15 10v.6M9.3 18v.6M14.7 18v.6" stroke="#33302a" stroke-width="2.2" stroke-linecap="round"/></g>
 
     """

@@ -45,17 +45,29 @@ fn panel_lines(shown: [Shape], corner: Shape) -> List<Text> {
   lines.sorted_by(line => (line.y, line.x)).map(line => line.text)
 }
 
-fn expect_frontier(lane: LaneView, shown: [Shape], waiting: [Way]) {
-  rings = lane.places(shown, "#waiting")
+fn expect_frontier(lane: LaneView, shown: [Shape], waiting: [Way], lesson: Lesson) {
+  (plain, barns) = (lane.places(shown, "#waiting"), lane.places(shown, "#waiting_goal"))
+  goal = lesson.find('G')
+  expect plain.all(place => place.square != goal) and barns.all(place => place.square == goal)
+  rings = plain + barns
   expect rings.size == waiting.size and Set.of(rings) == Set.of(waiting.map(way => way.place))
 
   // A number's baseline is a little below the middle of its square.
-  numbers = of_kind(shown, "rank").map(label => {
+  var numbers = of_kind(shown, "rank").map(label => {
     (
       lane.place_around(label.x, label.y - label.number("font-size") * 3 / 8),
       svg.number(label.text),
     )
   })
+
+  expect numbers.all(((place, _)) => place.square != goal)
+
+  // A barn's is at the middle, above its door.
+  for label in of_kind(shown, "goal_rank") {
+    place = lane.place_around(label.x, label.y)
+    expect place.square == goal
+    numbers.push((place, svg.number(label.text)))
+  }
 
   legible = waiting.filter(way => lane.cell >= if rank(way) < 100 { 17 } else { 23 })
   expect numbers.size == legible.size
@@ -101,7 +113,7 @@ fn expect_lane(lane: LaneView, method: Method, expected: Expected) {
     shown = frame(lane.shapes, expected.start_of(tick))
     expect panel_lines(shown, corner) == list_lines(list, method, tick)
     expect lane.places(shown, "#cow") == [list[0].place] and of_kind(shown, "route").is_empty()
-    expect_frontier(lane, shown, list[1..])
+    expect_frontier(lane, shown, list[1..], expected.lesson)
     expect_tracks(lane, shown, taken[..tick], expected.lesson)
 
     ringed = of_kind(shown, "circle").map(ring => lane.place_around(ring.x, ring.y))
@@ -119,7 +131,7 @@ fn expect_lane(lane: LaneView, method: Method, expected: Expected) {
   expect (lane.card()[0] == "Unreachable") == (run.arrival is none)
   expect of_kind(last, "route") == of_kind(lane.shapes, "route")
   expect lane.places(last, "#cow") == [run.arrival].filter_map(place => place)
-  expect_frontier(lane, last, run.leftover)
+  expect_frontier(lane, last, run.leftover, expected.lesson)
   expect_tracks(lane, last, taken, expected.lesson)
 }
 

@@ -87,14 +87,20 @@ pub fn trodden(place: Place, came_from: Place?, maze: Maze, layout: Layout) -> H
   "{stubble}{sprite(:trodden, corner)}{line}"
 }
 
-// A square of the frontier, with its rank if there's room to read one.
-pub fn waiting(entry: Entry, layout: Layout) -> Html {
-  ring = sprite(:waiting, layout.corner(entry.place))
+// A square of the frontier, with its rank if there's room to read one. The goal's ring goes around
+// the barn, and its rank above the door.
+pub fn waiting(entry: Entry, maze: Maze, layout: Layout) -> Html {
+  is_goal = entry.place.square == maze.goal
+  ring = sprite(if is_goal { :waiting_goal } else { :waiting }, layout.corner(entry.place))
   size = layout.cell * 10 / (8 + 8 * max("{entry.rank()}".size, 2))
   if size < 7 { return ring }
 
   at = layout.center(entry.place)
-  "{ring}<text x='{at.x}' y='{at.y + size * 3 / 8}' font-size='{size}' class='rank'>{entry.rank()}</text>"
+  if is_goal {
+    "{ring}<text x='{at.x}' y='{at.y}' font-size='{size}' class='goal_rank'>{entry.rank()}</text>"
+  } else {
+    "{ring}<text x='{at.x}' y='{at.y + size * 3 / 8}' font-size='{size}' class='rank'>{entry.rank()}</text>"
+  }
 }
 
 // At each bite, the line stops at the corn, and a dotted arc leads to that square in the next

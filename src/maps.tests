@@ -45,7 +45,9 @@ fn expect_maze(lesson: Lesson) {
   expect_labels(in_part(all, "axes"), lesson, cell)
 
   // A sprite is 24 pixels wide until it's scaled, and has to fill one square.
-  for name in ["corn", "mud5", "cost5", "start", "goal", "eaten", "trodden", "waiting", "cow"] {
+  for name in [
+    "corn", "mud5", "cost5", "start", "goal", "eaten", "trodden", "waiting", "waiting_goal", "cow",
+  ] {
     group = all.first_where(shape => shape.part == name and shape.attribute("id") is not none)
     expect group?.attribute("transform") == "scale({(F64(cell) / 24.0).to_fixed(4)})"
   }

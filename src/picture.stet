@@ -3,6 +3,7 @@ import markup
 import ./art
 import ./layout { Layout, margin }
 import ./maps
+import ./maze { Maze }
 import ./panel
 import ./pause
 import ./race { Lane, Race }
@@ -84,7 +85,7 @@ fn draw_lane<E>(lane: Lane, race: Race, layout: Layout, timeline: Timeline, put:
   }
 
   put("{maps.landmarks(race.maze, layout)}\n")
-  draw_frontier(lane, layout, timeline, put)
+  draw_frontier(lane, race.maze, layout, timeline, put)
   put(maps.in_each_layer(:costs, layout))
   for index, turn in lane.turns {
     put(timeline.during(index + 1, art.sprite(:cow, layout.corner(turn.taken.place))))
@@ -98,24 +99,32 @@ fn draw_lane<E>(lane: Lane, race: Race, layout: Layout, timeline: Timeline, put:
 
 // A tick shows the moment of choice, so a square appears at the tick after the one that found it.
 // It stays until it's taken, or until a shorter way to it takes its place.
-fn draw_frontier<E>(lane: Lane, layout: Layout, timeline: Timeline, put: fn(Html) fails E) {
+fn draw_frontier<E>(
+  lane: Lane,
+  maze: Maze,
+  layout: Layout,
+  timeline: Timeline,
+  put: fn(Html) fails E,
+) {
   var showing = Map<Place, (Entry, Tick)>()
   for index, turn in lane.turns {
     tick = index + 1
     if showing.swap_remove(turn.taken.place) is some((entry, since)) and since < tick {
-      put(timeline.between(since, tick, maps.waiting(entry, layout)))
+      put(timeline.between(since, tick, maps.waiting(entry, maze, layout)))
     }
 
     for joined in turn.joined {
       if showing.get(joined.place) is some((entry, since)) {
-        put(timeline.between(since, tick + 1, maps.waiting(entry, layout)))
+        put(timeline.between(since, tick + 1, maps.waiting(entry, maze, layout)))
       }
 
       showing[joined.place] = (joined, tick + 1)
     }
   }
 
-  for _, (entry, since) in showing { put(timeline.onward(since, maps.waiting(entry, layout))) }
+  for _, (entry, since) in showing {
+    put(timeline.onward(since, maps.waiting(entry, maze, layout)))
+  }
 }
 
 fn draw_panel<E>(

@@ -1,6 +1,6 @@
 import ./samples { Lesson }
 import ./svg { frame, in_part, texts }
-import ./viewer { drawn }
+import ./viewer { LaneView, drawn }
 
 fn svg_of(text: Str, bites: Size) -> Text { viewer.source_of(Lesson { text, bites }) }
 
@@ -65,6 +65,14 @@ test "the key puts the right words after each sprite" {
     "#cow being taken",
     "#trodden taken",
   ]
+}
+
+test "the goal that's left waiting on the farm is a barn with its rank" {
+  lane = LaneView(drawn(Lesson { text: samples.farm, bites: 2 }), :breadth_first)
+  last = frame(lane.shapes, Int.max_value())
+  expect lane.places(last, "#waiting_goal").map(place => (place.square.name(), place.bites))
+    == [("L2", 1)]
+  expect texts(last, "goal_rank") == ["14"]
 }
 
 test "a square is marked as new for one tick" {

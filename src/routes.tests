@@ -56,7 +56,11 @@ fn expect_true_results(lesson: Lesson) {
     expect lane.card() == ["Cost {walk.cost}", "{steps} and {bites}", "found in {ticks}"]
     expect summary.lines()[index] == "{title} cost {walk.cost}, {steps}, {bites}, after {ticks}"
 
-    expect_over(lane.shapes, ["#start", "rank", "#costs", "#cow"], ["route", "hop", "halo"])
+    expect_over(
+      lane.shapes,
+      ["#start", "rank", "goal_rank", "#costs", "#cow"],
+      ["route", "hop", "halo"],
+    )
     expect_over(lane.shapes, ["#cow"], ["#start", "#goal", "#costs"])
     expect_over(lane.shapes, ["#costs"], ["#waiting"])
     expect_over(lane.shapes, ["layer", "#axes"], ["#cow", "circle"])

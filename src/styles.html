@@ -20,6 +20,7 @@ svg { font: 14px "Liberation Sans", Arial, Helvetica, sans-serif; fill: #33302a 
 .layer, .axis { stroke: #fff; stroke-width: 4 }
 .layer, .axis, .mud { paint-order: stroke; stroke-linejoin: round }
 .rank { font-weight: bold; fill: currentColor; text-anchor: middle }
+.goal_rank { font-weight: bold; fill: #fff; text-anchor: middle }
 .clock { font-size: 20px; font-weight: bold; text-anchor: end }
 .trail { stroke: currentColor; stroke-width: 1.5 }
 .route, .halo, .hop { fill: none; stroke: currentColor; stroke-linecap: round; stroke-linejoin: round }

@@ -25,7 +25,7 @@ def last_frame(maze, bites):
 
 
 # Each kind of label is painted in a green of its own, by which its pixels are found.
-KINDS = ["start", "layer", "axis", "mud", "rank"]
+KINDS = ["start", "layer", "axis", "mud", "rank", "goal_rank"]
 INKS = "".join(f".{kind} {{ fill: rgb(0, 255, {i}) !important }}" for i, kind in enumerate(KINDS))
 NO_ROUTES = ".route, .hop, .halo { display: none }"
 
