@@ -70,6 +70,11 @@ const explained: List<(Sprite, Text)> = [
   (:trodden, "taken"),
 ]
 
+// The key's second row, for the lines that appear when a cow arrives.
+const explained_lines: Html = """
+  <g transform="translate({layout.margin} 78)"><path d="M3 10h14" class="route" stroke-width="5"/><text x="27" y="15">route to the goal</text><path d="M189 15q19-16 38 0" class="hop"/><text x="236" y="15">a bite: the route goes on from the same square in the next layer</text></g>
+  """
+
 // The key under the title. Its sprites are scaled back from a square's size to 20 pixels.
 pub fn legend(cell: Int) -> Html {
   origin = Point { x: 0, y: 0 }
@@ -86,5 +91,5 @@ pub fn legend(cell: Int) -> Html {
     x += 52 + words.size * 13 / 2
   }
 
-  "<g color='#6b6455' class='note'>{parts}</g>"
+  "<g color='#6b6455' class='note'>{parts}{explained_lines}</g>"
 }

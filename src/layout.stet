@@ -5,7 +5,7 @@ import ./race { Race }
 import ./search { Place }
 
 pub const margin = 16
-pub const header_height = 84
+pub const header_height = 110
 pub const list_width = 250
 pub const lane_title_height = 36
 

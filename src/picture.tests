@@ -23,8 +23,11 @@ test "a route crosses to the next layer at a bite" {
 }
 
 test "an unreachable goal has no route, and says so" {
-  svg = svg_of("S#.#G", 1)
-  expect svg.count(">Unreachable<") == 3 and not svg.contains("class=\"route\"")
+  all = drawn(Lesson { text: "S#.#G", bites: 1 })
+  expect texts(all, "outcome") == ["Unreachable", "Unreachable", "Unreachable"]
+
+  // The only one is the key's sample, which is in no lane.
+  expect svg.of_kind(all, "route").map(line => line.part) == [""]
 }
 
 test "the white row that's being taken is on its colored bar" {
@@ -44,11 +47,11 @@ test "each lane states its own rule" {
   ]
 }
 
-test "the key puts the right words after each sprite" {
+test "the key puts the right words after each sprite and line" {
   header = in_part(drawn(Lesson { text: "SG", bites: 0 }), "")
   var key = List<Text>(), icons = ""
   for shape in header {
-    if shape.kind.starts_with("#") { icons += "{shape.kind} " }
+    if shape.kind.starts_with("#") or shape.kind is "route" | "hop" { icons += "{shape.kind} " }
     if not icons.is_empty() and not shape.text.is_empty() {
       key.push(icons + shape.text)
       icons = ""
@@ -64,7 +67,23 @@ test "the key puts the right words after each sprite" {
     "#waiting waiting",
     "#cow being taken",
     "#trodden taken",
+    "route route to the goal",
+    "hop a bite: the route goes on from the same square in the next layer",
   ]
+}
+
+test "the key fits above the lanes in the narrowest picture, and the pause's banner covers it" {
+  all = drawn(Lesson { text: "G.S..", bites: 0 })
+  header = in_part(all, "")
+  cover = viewer.area_of(header.last_where(shape => shape.kind == "rect") else panic("it pauses"))
+  expect cover.y + cover.height <= in_part(all, "breadth_first")[0].y
+
+  // A letter is under 7 pixels wide on average, and reaches 4 below its baseline.
+  words = svg.of_kind(header, "text")
+  expect words.size == 10
+  for it in words {
+    expect cover.has(it.x, it.y - 14) and cover.has(it.x + 7 * it.text.size, it.y + 4)
+  }
 }
 
 test "the goal that's left waiting on the farm is a barn with its rank" {
