@@ -6,8 +6,8 @@ web browser. Each search has a lane, with its waiting list and a map for each nu
 The race pauses at the first choice where the cows disagree, and says why each chose as she did.
 
 Dijkstra and A* take the lowest rank, and among equal ranks the square with the fewest bites used,
-so neither eats corn that she could walk around at the same cost. Breadth-first stays a plain queue,
-as it's taught, so she may still eat corn that saves no steps.
+so their routes eat no corn that they could walk around at the same cost. Breadth-first stays a
+plain queue, as it's taught, so she may still eat corn that saves no steps.
 
 ## Running it
 
@@ -59,7 +59,7 @@ never off the edge, so it needs no border.
 
 Mazes of up to about 20 by 12 squares read best. There's no limit, but the SVG grows by some 4 KB a
 tick: 30 by 30 squares with 3 bites made 11 MB, which took Chromium about 15 seconds to open. Far
-beyond that, the searches slow down too: 120 by 120 squares with 99 bites took over 50 seconds.
+beyond that, the searches slow down too: 120 by 120 squares with 99 bites took about 20 seconds.
 
 ## What's proved, and what's tested
 
