@@ -11,8 +11,9 @@ None.
    uses more bites than allowed. It visits no square twice, so no cow eats one wall twice.
 4. The goal is shown as unreachable if no allowed route reaches it, and only then.
 5. The race pauses at the first choice where the searches disagree, and nowhere else.
-6. The picture is never written to a file that's a valid maze, or that has the given maze's text in
-   it, by `--out` or through standard output. That holds however the maze came in.
+6. Neither the picture nor the answer key is ever written to a file that's a valid maze, or that has
+   the given maze's text in it, by `--out` or through standard output. That holds however the maze
+   came in.
 7. Every search ends, and takes no square twice in one layer.
 8. A square joins a layer's list only by a shorter way than each that's already known with as few
    bites or fewer.
@@ -20,6 +21,10 @@ None.
    bites. So their bites are equal, as their costs are.
 10. Dijkstra never takes a square in a layer if she reaches it as cheaply in a lower one.
 11. The reason that's given at the pause is what really decided between those two squares.
+12. A still or a stretch shows at each moment exactly what the whole animation shows then.
+13. The answer key tells the same race as the picture, and its reasons are true.
+14. Each list in the answer key is that search's previous one, less the square taken and those
+    replaced, plus those that joined or replaced them.
 
 ## Other rules
 - Eating corn costs 1, like a step on a path, and a bite.
@@ -34,7 +39,8 @@ None.
 - A square joins a layer's list if that beats every way to it that's known at that moment with as
   few bites or fewer. It stays there even if a way that's as short, with fewer bites, turns up later.
 - When a shorter way is found to a square that's waiting in the same layer, it replaces the old one.
-- A list shows its first eight squares and counts the rest. The maps show all of them.
+- In the picture, a list shows its first eight squares and counts the rest. The maps show all of
+  them.
 - A waiting square shows its rank on the map, unless the square is too small for a 7-pixel font.
 - Layers are drawn up to the highest in which any search had a square waiting, which may be lower
   than the bites allowed. A corn square belongs to the layer that counts its bite.
@@ -44,11 +50,19 @@ None.
   and otherwise with the next in line. If bites decide, her reason ends in "but fewer bites".
 - A route and its dotted arcs hide no label: not the S, a map's title, a column's letter, a row's
   number, a rank or the cost of mud.
+- The pause's ring hides neither the S nor a neighbor's rank.
 - While the goal waits, it's still a barn, and shows its rank as any waiting square does.
-- The key explains the route, and the dotted arc that leads to the next layer at each bite.
-- A viewer that can't animate shows the end of the race.
+- The picture's legend explains the route, and the dotted arc that leads to the next layer at each
+  bite.
+- A viewer that can't animate shows the last moment that was picked, which is the end of the race
+  unless `--at` says otherwise.
+- A stretch that ends at the paused tick stays on the banner and the reasons.
+- In `--at`, `end-end` is the moment `end`, and a tick may have leading zeros. The number after the
+  last tick is past the race, and isn't another name for `end`.
+- In the answer key, a neighbor that's off the edge gets no line. The start counts as a known way to
+  its square, at a distance of 0.
 - Blank lines, spaces at the end of a line and a byte-order mark are ignored in a maze.
-- The picture can replace any file that rule 6 doesn't protect, even one that's neither a picture
-  nor a maze. One that begins with `<svg ` counts as a picture. If the file can't be read, so that it
-  might be a maze, it's left alone and the exit code is 3.
+- The picture or the answer key can replace any file that rule 6 doesn't protect, whatever it holds.
+  One that begins with `<svg ` counts as a picture. If the file can't be read, so that it might be a
+  maze, it's left alone and the exit code is 3.
 - `--tick` and `--pause` are rounded down to whole milliseconds.
