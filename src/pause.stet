@@ -11,11 +11,18 @@ pub fn banner(race: Race, layout: Layout) -> Html {
     """
 }
 
-// Rings a lane's cow, and gives the reason for her choice beside the lane's title.
-pub fn spotlight(race: Race, lane: Lane, tick: Int, layout: Layout) -> Html {
+// Goes around a lane's cow, and reaches into the squares beside hers.
+pub fn ring(lane: Lane, tick: Int, layout: Layout) -> Html {
   at = layout.center(lane.turns[tick - 1].taken.place)
+  """
+    <circle cx="{at.x}" cy="{at.y}" r="{layout.cell * 5 / 8 + 6}" fill="none" stroke="#ffd43b" stroke-width="7"/>
+    """
+}
+
+// The reason for a cow's choice, beside her lane's title.
+pub fn reason(race: Race, lane: Lane, tick: Int, layout: Layout) -> Html {
   right = layout.lane_width() - margin
   """
-    <circle cx="{at.x}" cy="{at.y}" r="{layout.cell * 5 / 8 + 6}" fill="none" stroke="#ffd43b" stroke-width="7"/><rect x="{right - 540}" y="7" width="540" height="26" rx="8" fill="#ffd43b"/><text x='{right - 10}' y='25' class='reason'>{wording.reason(race, lane, tick)}</text>
+    <rect x="{right - 540}" y="7" width="540" height="26" rx="8" fill="#ffd43b"/><text x='{right - 10}' y='25' class='reason'>{wording.reason(race, lane, tick)}</text>
     """
 }

@@ -36,7 +36,7 @@ pub fn draw<E>(race: Race, tick_time: TickTime, pause_time: PauseTime, put: fn(H
       """)
     draw_lane(lane, race, layout, timeline, put)
     if timeline.paused_tick is some(tick) {
-      put(timeline.during(tick, pause.spotlight(race, lane, tick, layout)))
+      put(timeline.during(tick, pause.reason(race, lane, tick, layout)))
     }
 
     // These come after all that can stray outside a map.
@@ -77,11 +77,15 @@ fn draw_lane<E>(lane: Lane, race: Race, layout: Layout, timeline: Timeline, put:
     put(timeline.onward(index + 1, maps.trodden(turn.taken.place, came_from, race.maze, layout)))
   }
 
-  // The route goes under the mud's costs, the start and the waiting squares, so that it can't hide
-  // what they say.
+  // The route and the pause's ring go under the mud's costs, the start and the waiting squares, so
+  // that they can't hide what those say.
   finish = lane.turns.size + 1
   if lane.route is some(found) {
     put(timeline.onward(finish, maps.route(found, race.maze, layout)))
+  }
+
+  if timeline.paused_tick is some(tick) {
+    put(timeline.during(tick, pause.ring(lane, tick, layout)))
   }
 
   put("{maps.landmarks(race.maze, layout)}\n")

@@ -59,7 +59,7 @@ fn expect_true_results(lesson: Lesson) {
     expect_over(
       lane.shapes,
       ["#start", "rank", "goal_rank", "#costs", "#cow"],
-      ["route", "hop", "halo"],
+      ["route", "hop", "halo", "circle"],
     )
     expect_over(lane.shapes, ["#cow"], ["#start", "#goal", "#costs"])
     expect_over(lane.shapes, ["#costs"], ["#waiting"])

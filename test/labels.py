@@ -1,6 +1,7 @@
 #!/usr/bin/env python3
-"""Has Chromium paint the end of some races, with the routes and without them. A route and its arcs
-may change no pixel of a label, nor any that touches one."""
+"""Has Chromium paint the end of some races, with the routes and without them, and the pause of some
+others, with its rings and without them. They may change no pixel of a label, nor any that touches
+one."""
 import html, json, os, re, shutil, subprocess, sys
 from urllib.parse import quote
 
@@ -15,19 +16,36 @@ RACES = [
     ("S#~#~#~#~#~#G\n9999999999999\n", 6),  # Arcs cross the titles, and reach a second row of maps.
 ]
 
+# At these pauses, breadth-first's cow has the S above her and a waiting square to her right. The
+# taller the maze, the smaller its squares, and the further the ring reaches across them.
+PAUSES = [("S..\n" + "...\n" * rows + "..G\n", 0) for rows in (1, 6, 10)]
 
-def last_frame(maze, bites):
-    svg = subprocess.run(
+
+def draw(maze, bites):
+    return subprocess.run(
         [os.environ["PROGRAM"], "--bites", str(bites)],
         input=maze, capture_output=True, text=True, check=True,
     ).stdout
+
+
+def last_frame(svg):
     return re.sub("<set [^>]*>", "", svg)
+
+
+def paused_frame(svg):
+    now = int(re.search(r"begin='(\d+)ms'[^>]*><circle", svg).group(1))
+
+    def group(match):
+        before, during, begin, end = match.groups()
+        return f"<g display='{during}'>" if int(begin) <= now < int(end) else before
+
+    return re.sub(r"(<g[^>]*>)<set [^>]* to='(\w+)' begin='(\d+)ms' end='(\d+)ms'/>", group, svg)
 
 
 # Each kind of label is painted in a green of its own, by which its pixels are found.
 KINDS = ["start", "layer", "axis", "mud", "rank", "goal_rank"]
 INKS = "".join(f".{kind} {{ fill: rgb(0, 255, {i}) !important }}" for i, kind in enumerate(KINDS))
-NO_ROUTES = ".route, .hop, .halo { display: none }"
+BARE = ".route, .hop, .halo, circle[fill=none] { display: none }"
 
 PAINTER = """<pre id="result"></pre><script>
 function paint(image) {
@@ -57,10 +75,10 @@ def image(svg, style):
     return f'<img hidden width="{width}" height="{height}" src="data:image/svg+xml,{source}">'
 
 
+FRAMES = [last_frame(draw(*race)) for race in RACES] + [paused_frame(draw(*race)) for race in PAUSES]
 with open("page.html", "w") as page:
-    for race in RACES:
-        svg = last_frame(*race)
-        page.write(f"<div>{image(svg, INKS)}{image(svg, INKS + NO_ROUTES)}</div>")
+    for svg in FRAMES:
+        page.write(f"<div>{image(svg, INKS)}{image(svg, INKS + BARE)}</div>")
     page.write(PAINTER.replace("KINDS", json.dumps(KINDS)))
 
 dom = subprocess.run(
@@ -71,4 +89,6 @@ dom = subprocess.run(
 results = json.loads(html.unescape(re.search(r'<pre id="result">(.*?)</pre>', dom).group(1)))
 
 assert all(label["inked"] > 0 for label in results[0].values()), f"no label was found: {results}"
+for pause in results[len(RACES):]:
+    assert pause["start"]["inked"] > 0 and pause["rank"]["inked"] > 0, pause
 assert all(label["spoiled"] == 0 for race in results for label in race.values()), results
