@@ -3,6 +3,7 @@ import cli
 import io
 import system
 import ./maze
+import ./moments { Pick }
 import ./picture
 import ./race
 import ./timeline { PauseTime, TickTime }
@@ -13,15 +14,16 @@ import ./wording
 // A maze has a line for each row: S is the start, G the goal, # corn, . a path that costs 1,
 // ~ mud that costs 5, and 2 to 9 mud that costs that much.
 data Options {
-  maze: cli.FileOrDash?,   // the maze, or else standard input
-  bites: Size = 0,         // how many walls a cow may eat through
-  out: cli.File?,          // where to save the SVG, instead of printing it
-  tick: TickTime = 400ms,  // how long each tick is shown
-  pause: PauseTime = 6s,   // how much longer the first disagreement is shown
+  maze: cli.FileOrDash?,          // the maze, or else standard input
+  bites: Size = 0,                // how many walls a cow may eat through
+  out: cli.File?,                 // where to save the SVG, instead of printing it
+  at: Pick = moments.whole_race,  // one tick, end, or a stretch such as 40-60 or 40-end
+  tick: TickTime = 400ms,         // how long each tick is shown
+  pause: PauseTime = 6s,          // how much longer the first disagreement is shown
 }
 
 Options is cli.Cli {
-  maze as "MAZE", bites as "-b --bites N", out as "-o --out FILE"
+  maze as "MAZE", bites as "-b --bites N", out as "-o --out FILE", at as "--at WHEN"
 }
 
 // A file is written only by saving, and only after its path has passed the check.
@@ -69,8 +71,13 @@ fn run(options: Options) {
 
   refuse_to_overwrite(text, options.out?.path())
   finished = race.run(field, options.bites)
+  span = options.at.in_race(finished.last_tick()) else fail Failure {
+    exit_code: 2,
+    message: "--at goes past the race's last tick, which is {finished.last_tick()}",
+  }
+
   io.save_or_print(options.out?.path(), add => {
-    picture.draw(finished, options.tick, options.pause, piece => add(piece.text()))
+    picture.draw(finished, span, options.tick, options.pause, piece => add(piece.text()))
   }) catch e {
     fail write_failure(e)
   }

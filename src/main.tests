@@ -119,3 +119,45 @@ test "--tick and --pause set the pace" with scenarios {
     }
   })
 }
+
+test "--at saves a still or a stretch, and the summary covers the whole race" with scenarios {
+  farm = samples.examples()[5]
+  (at, first, last) = each(("2", 2, 2), ("25-40", 25, 40))
+  with_tool(() => {
+    write_file("maze", farm.lesson.text)
+    expect run_command("maze --bites 2 --at {at} --out part.svg")
+      == CommandResult { stderr: "{farm.summary}\n" }
+    saved = svg.shapes(read_file("part.svg") else panic("it was saved"))
+    expect svg.texts(saved, "clock")
+      == List.filled_by(last - first + 1, index => "Tick {first + index} of 114")
+    expect svg.texts(saved, "banner").size == if first == 2 { 1 } else { 0 }
+  })
+}
+
+test "a wrong --at exits with 2, and nothing is written" with scenarios {
+  with_tool(() => {
+    write_file("maze", samples.farm)
+    for past in ["100-115", "115", "115-end", "99999999999999999999 --out part.svg"] {
+      expect run_command("maze --bites 2 --at {past}") == CommandResult {
+        exit_code: 2,
+        stderr: "cornrace: --at goes past the race's last tick, which is 114\n",
+      }
+    }
+
+    for wrong in ["0", "5-4", "end-5", "5-", "-5", "last"] {
+      refused = run_command("maze --at {wrong} --out part.svg")
+      expect (refused.exit_code, refused.stdout) == (2, "") and refused.stderr.contains("--at")
+    }
+
+    expect read_file("part.svg") is none
+  })
+}
+
+test "--tick and --pause set a stretch's pace, and do nothing to a still" with scenarios {
+  with_tool(() => {
+    pace = "--tick 1s --pause 2m"
+    expect run_command("maze --at 2-3 {pace}").stdout.contains("begin='0ms' end='121000ms'")
+    expect run_command("maze --at 2 {pace}") == run_command("maze --at 2-2")
+    expect run_command("maze --at 1-end {pace}") == run_command("maze {pace}")
+  })
+}

@@ -1,19 +1,27 @@
-// Writes a race as an animated SVG, a piece at a time, since a long race makes a large one.
+// Writes a race as an SVG, a piece at a time, since a long race makes a large one. It's animated
+// unless it shows just one moment.
 import markup
 import ./art
 import ./layout { Layout, margin }
 import ./maps
 import ./maze { Maze }
+import ./moments { Span, Tick }
 import ./panel
 import ./pause
 import ./race { Lane, Race }
 import ./search { Entry, Place }
-import ./timeline { PauseTime, Tick, TickTime, Timeline }
+import ./timeline { PauseTime, TickTime, Timeline }
 import ./wording
 
-pub fn draw<E>(race: Race, tick_time: TickTime, pause_time: PauseTime, put: fn(Html) fails E) {
+pub fn draw<E>(
+  race: Race,
+  span: Span,
+  tick_time: TickTime,
+  pause_time: PauseTime,
+  put: fn(Html) fails E,
+) {
   layout = Layout(race)
-  timeline = Timeline { tick_time, pause_time, paused_tick: race.first_disagreement() }
+  timeline = Timeline { tick_time, pause_time, paused_tick: race.first_disagreement(), span }
   (width, height) = (layout.width(), layout.height(race.lanes.size))
   put("""
     <svg xmlns="http://www.w3.org/2000/svg" viewBox="0 0 {width} {height}">
@@ -36,7 +44,7 @@ pub fn draw<E>(race: Race, tick_time: TickTime, pause_time: PauseTime, put: fn(H
       """)
     draw_lane(lane, race, layout, timeline, put)
     if timeline.paused_tick is some(tick) {
-      put(timeline.during(tick, pause.reason(race, lane, tick, layout)))
+      put(timeline.during(tick, () => pause.reason(race, lane, tick, layout)))
     }
 
     // These come after all that can stray outside a map.
@@ -45,7 +53,10 @@ pub fn draw<E>(race: Race, tick_time: TickTime, pause_time: PauseTime, put: fn(H
     put("</g>\n")
   }
 
-  if timeline.paused_tick is some(tick) { put(timeline.during(tick, pause.banner(race, layout))) }
+  if timeline.paused_tick is some(tick) {
+    put(timeline.during(tick, () => pause.banner(race, layout)))
+  }
+
   put("</svg>\n")
 }
 
@@ -55,13 +66,16 @@ fn draw_clock<E>(race: Race, layout: Layout, timeline: Timeline, put: fn(Html) f
     put(
       timeline.during(
         tick,
-        "<text x='{right}' y='34' class='clock'>Tick {tick} of {race.last_tick()}</text>",
+        () => "<text x='{right}' y='34' class='clock'>Tick {tick} of {race.last_tick()}</text>",
       )
     )
   }
 
   put(
-    timeline.onward(race.last_tick() + 1, "<text x='{right}' y='34' class='clock'>Finished</text>")
+    timeline.onward(
+      race.last_tick() + 1,
+      () => "<text x='{right}' y='34' class='clock'>Finished</text>",
+    )
   )
 }
 
@@ -74,30 +88,32 @@ fn draw_lane<E>(lane: Lane, race: Race, layout: Layout, timeline: Timeline, put:
 
   for index, turn in lane.turns {
     came_from = turn.taken.came_from.map(earlier => lane.turns[earlier].taken.place)
-    put(timeline.onward(index + 1, maps.trodden(turn.taken.place, came_from, race.maze, layout)))
+    put(
+      timeline.onward(index + 1, () => maps.trodden(turn.taken.place, came_from, race.maze, layout))
+    )
   }
 
   // The route and the pause's ring go under the mud's costs, the start and the waiting squares, so
   // that they can't hide what those say.
   finish = lane.turns.size + 1
   if lane.route is some(found) {
-    put(timeline.onward(finish, maps.route(found, race.maze, layout)))
+    put(timeline.onward(finish, () => maps.route(found, race.maze, layout)))
   }
 
   if timeline.paused_tick is some(tick) {
-    put(timeline.during(tick, pause.ring(lane, tick, layout)))
+    put(timeline.during(tick, () => pause.ring(lane, tick, layout)))
   }
 
   put("{maps.landmarks(race.maze, layout)}\n")
   draw_frontier(lane, race.maze, layout, timeline, put)
   put(maps.in_each_layer(:costs, layout))
   for index, turn in lane.turns {
-    put(timeline.during(index + 1, art.sprite(:cow, layout.corner(turn.taken.place))))
+    put(timeline.during(index + 1, () => art.sprite(:cow, layout.corner(turn.taken.place))))
   }
 
   if lane.route is not none {
     arrival = lane.turns[lane.turns.size - 1].taken.place
-    put(timeline.onward(finish, art.sprite(:cow, layout.corner(arrival))))
+    put(timeline.onward(finish, () => art.sprite(:cow, layout.corner(arrival))))
   }
 }
 
@@ -114,12 +130,12 @@ fn draw_frontier<E>(
   for index, turn in lane.turns {
     tick = index + 1
     if showing.swap_remove(turn.taken.place) is some((entry, since)) and since < tick {
-      put(timeline.between(since, tick, maps.waiting(entry, maze, layout)))
+      put(timeline.between(since, tick, () => maps.waiting(entry, maze, layout)))
     }
 
     for joined in turn.joined {
       if showing.get(joined.place) is some((entry, since)) {
-        put(timeline.between(since, tick + 1, maps.waiting(entry, maze, layout)))
+        put(timeline.between(since, tick + 1, () => maps.waiting(entry, maze, layout)))
       }
 
       showing[joined.place] = (joined, tick + 1)
@@ -127,7 +143,7 @@ fn draw_frontier<E>(
   }
 
   for _, (entry, since) in showing {
-    put(timeline.onward(since, maps.waiting(entry, maze, layout)))
+    put(timeline.onward(since, () => maps.waiting(entry, maze, layout)))
   }
 }
 
@@ -140,11 +156,11 @@ fn draw_panel<E>(
 ) {
   corner = layout.list_corner()
   put("<g transform='translate({corner.x} {corner.y})'>\n")
-  put(timeline.between(1, lane.turns.size + 1, panel.headings(lane.method)))
+  put(timeline.between(1, lane.turns.size + 1, () => panel.headings(lane.method)))
   for index, turn in lane.turns {
-    put(timeline.during(index + 1, panel.waiting_list(turn, index, lane.method)))
+    put(timeline.during(index + 1, () => panel.waiting_list(turn, index, lane.method)))
   }
 
-  put(timeline.onward(lane.turns.size + 1, panel.result(lane, race.bites_allowed)))
+  put(timeline.onward(lane.turns.size + 1, () => panel.result(lane, race.bites_allowed)))
   put("</g>")
 }

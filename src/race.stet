@@ -137,10 +137,10 @@ pub proof fn unreachable_means_no_route(maze: Maze, bites_allowed: Size) {
 // Returns none at a tick where this search takes nothing.
 pub fn Lane.choice(self, tick: Int) -> Place? { @turns.get(tick - 1)?.taken.place }
 
-pub fn Race.last_tick(self) -> Int {
+pub fn Race.last_tick(self) -> Size {
   claim every lane in @lanes { lane.turns.size <= result }
 
-  var last = 0
+  var last: Size = 0
   for lane in @lanes { last = max(last, lane.turns.size) }
   last
 }

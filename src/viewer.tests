@@ -1,6 +1,7 @@
 // Reads a race from its picture alone, as a student would. It never asks the layout where things
 // belong: a map is in the layer that its title names, and a mark is on the square that's under it.
 import ./maze { Square }
+import ./moments { Pick }
 import ./picture
 import ./race
 import ./samples { Lesson }
@@ -24,10 +25,11 @@ pub data LaneView {
 }
 
 // Each tick lasts 100 ms, and the pause 1,000 more.
-pub fn source_of(lesson: Lesson) -> Text {
+pub fn source_of(lesson: Lesson, pick: Pick = moments.whole_race) -> Text {
   var source = ""
   finished = race.run(maze.parse(lesson.text), lesson.bites)
-  picture.draw(finished, 100ms, 1s, piece => source.add(piece.text()))
+  span = pick.in_race(finished.last_tick()) else panic("the race is shorter than that")
+  picture.draw(finished, span, 100ms, 1s, piece => source.add(piece.text()))
   source
 }
 
