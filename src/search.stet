@@ -1,6 +1,6 @@
 // One search, which takes a square at a time. The three methods differ only in how they order the
 // squares that are waiting.
-part proofs/trail, proofs/shortest, proofs/ending, proofs/loops, proofs/layers
+part attempts, proofs/trail, proofs/shortest, proofs/ending, proofs/loops, proofs/layers
 
 import ./maze { Maze, Square }
 import ./rules {
@@ -145,6 +145,18 @@ fn estimate_from(square: Square, maze: Maze, method: Method) -> Int {
   if method.looks_ahead { square.steps_to(maze.goal) } else { 0 }
 }
 
+// The way to `square` through `from`, which has this position among those taken. Returns none for a
+// square outside the maze.
+fn step(maze: Maze, method: Method, from: Entry, position: Size, square: Square) -> Entry? {
+  ground = try maze.ground(square)
+  Entry {
+    place: Place { square, bites: from.place.bites + if ground is :corn { 1 } else { 0 } },
+    distance: from.distance + if method.weighs_mud { ground.cost() } else { 1 },
+    estimate: estimate_from(square, maze, method),
+    came_from: position,
+  }
+}
+
 pub fn Search.new(maze: Maze, method: Method, bites_allowed: Size) -> Search {
   place = Place { square: maze.start, bites: 0 }
   first = Entry {
@@ -218,17 +230,9 @@ pub fn Search.tick(edit self) -> List<Entry> {
       every i in tried..4 { other.place.square != neighbors[i] }
     }
 
-    ground = @maze.ground(square) else continue
-    bites = entry.place.bites + if ground is :corn { 1 } else { 0 }
+    next = step(@maze, @method, entry, @taken.size - 1, square) else continue
+    bites = next.place.bites
     if bites > @bites_allowed { continue }
-
-    next = Entry {
-      place: Place { square, bites },
-      distance: entry.distance + if @method.weighs_mud { ground.cost() } else { 1 },
-      estimate: estimate_from(square, @maze, @method),
-      came_from: @taken.size - 1,
-    }
-
     if is_matched(@shortest, next.place, next.distance) { continue }
 
     prove may_precede(@method, entry, next)

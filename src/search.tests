@@ -1,4 +1,4 @@
-import ./samples { FewBites, Side, random_lesson, random_maze }
+import ./samples { FewBites, Lesson, Side, hard_lessons, random_lesson, random_maze }
 
 fn finish(field: Maze, method: Method, bites: Size) -> Search {
   var search = Search(field, method, bites)
@@ -159,4 +159,36 @@ test "breadth-first's list is a queue" (seed: u32, width: Side, height: Side, bi
     joined = search.tick()
     expect search.waiting == rest + joined
   }
+}
+
+fn expect_foretold(lesson: Lesson, method: Method) {
+  var search = Search(maze.parse(lesson.text), method, lesson.bites)
+  while not search.is_finished() {
+    var list = Set.of(search.waiting[1..]), joining = List<Entry>()
+    for attempt in search.attempts() {
+      if attempt is :replaces(_, longer) {
+        expect list.has(longer)
+        _ = list.swap_remove(longer)
+      }
+
+      if attempt is :joins(entry) | :replaces(entry, _) { joining.push(entry) }
+    }
+
+    list.extend(joining)
+    expect search.tick() == joining and Set.of(search.waiting) == list
+  }
+}
+
+test "the attempts foretell how a tick changes the list" (seed: u32, method: Method) {
+  expect_foretold(random_lesson(seed), method)
+}
+
+test "a hard lesson's attempts do too" { expect_foretold(each(hard_lessons()), each(Method.all)) }
+
+test "of the known ways that tie, an attempt names the one with the fewest bites" {
+  // B6 is known at 4 steps with 2 bites, 1 bite and none.
+  search = after_ticks(samples.farm, :breadth_first, 2, 22)
+  square = search.waiting[0].place.square
+  expect search.shortest_way(Place { square, bites: 2 })
+    == KnownWay { place: Place { square, bites: 0 }, distance: 4 }
 }
