@@ -2,6 +2,7 @@
 import cli
 import io
 import system
+import ./answer_key
 import ./maze
 import ./moments { Pick }
 import ./picture
@@ -16,8 +17,9 @@ import ./wording
 data Options {
   maze: cli.FileOrDash?,          // the maze, or else standard input
   bites: Size = 0,                // how many walls a cow may eat through
-  out: cli.File?,                 // where to save the SVG, instead of printing it
+  out: cli.File?,                 // where to save the SVG or the answer key, instead of printing it
   at: Pick = moments.whole_race,  // one tick, end, or a stretch such as 40-60 or 40-end
+  trace: Bool,                    // give the answer key as text, instead of the picture
   tick: TickTime = 400ms,         // how long each tick is shown
   pause: PauseTime = 6s,          // how much longer the first disagreement is shown
 }
@@ -33,9 +35,9 @@ claim never uses files except [files.read, io.save_or_print]
 type Failure { exit_code: u8, message: Text }
 
 // A pipe hides which file fed it, so this goes by what the output's file holds.
-fn refuse_to_overwrite(given: [u8], out: Path?) {
+fn refuse_to_overwrite(given: [u8], out: Path?, product: Str) {
   path: Path = out else "/dev/stdout"
-  is_at_risk = holds_a_maze(path, given) catch e { fail write_failure(e) }
+  is_at_risk = holds_a_maze(path, given) catch e { fail write_failure(e, product) }
   if is_at_risk {
     culprit = if out is none { "printing" } else { "--out" }
     fail Failure { exit_code: 2, message: "{culprit} would overwrite a maze" }
@@ -56,8 +58,8 @@ fn holds_a_maze(path: Path, given: [u8]) -> Bool {
   true
 }
 
-fn write_failure(e: io.Error) -> Failure {
-  Failure { exit_code: 3, message: "couldn't write the picture: {e}" }
+fn write_failure(e: io.Error, product: Str) -> Failure {
+  Failure { exit_code: 3, message: "couldn't write the {product}: {e}" }
 }
 
 fn run(options: Options) {
@@ -69,17 +71,23 @@ fn run(options: Options) {
     fail Failure { exit_code: 1, message: mistake.message() }
   }
 
-  refuse_to_overwrite(text, options.out?.path())
-  finished = race.run(field, options.bites)
+  product = if options.trace { "answer key" } else { "picture" }
+  refuse_to_overwrite(text, options.out?.path(), product)
+  bookmark_tick = if options.trace { options.at.first_tick() } else { none }
+  finished = race.run(field, options.bites, bookmark_tick)
   span = options.at.in_race(finished.last_tick()) else fail Failure {
     exit_code: 2,
     message: "--at goes past the race's last tick, which is {finished.last_tick()}",
   }
 
   io.save_or_print(options.out?.path(), add => {
-    picture.draw(finished, span, options.tick, options.pause, piece => add(piece.text()))
+    if options.trace {
+      answer_key.write(finished, span, piece => add(piece))
+    } else {
+      picture.draw(finished, span, options.tick, options.pause, piece => add(piece.text()))
+    }
   }) catch e {
-    fail write_failure(e)
+    fail write_failure(e, product)
   }
 
   io.print_error(wording.summary(finished))

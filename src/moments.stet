@@ -30,6 +30,11 @@ table is_in_order(first: Mark, last: Mark) -> Bool {
 
 pub data Pick { first: Mark, last: Mark } where is_in_order(first, last)
 
+// Returns none if only the finished race is picked.
+pub fn Pick.first_tick(self) -> Tick? {
+  if @first is :tick(number) { number } else { none }
+}
+
 pub const whole_race = Pick { first: :tick(1), last: :end }
 
 pub Pick is Shown {

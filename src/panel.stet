@@ -3,7 +3,7 @@
 import markup
 import ./layout { list_width }
 import ./race { Lane, Turn }
-import ./search { Entry, Method }
+import ./search { Method }
 import ./wording
 
 const row_height = 21
@@ -13,14 +13,6 @@ table rank_heading(method: Method) -> Str {
   :breadth_first => "steps"
   :dijkstra      => "cost"
   :a_star        => "cost + left"
-}
-
-fn rank_text(entry: Entry, method: Method) -> Text {
-  if method.looks_ahead {
-    "{entry.distance} + {entry.estimate} = {entry.rank()}"
-  } else {
-    "{entry.rank()}"
-  }
 }
 
 // The parts of the list that stay the same from tick to tick.
@@ -38,7 +30,7 @@ pub fn waiting_list(turn: Turn, earlier_turns: Int, method: Method) -> Html {
   for index, entry in turn.front {
     y = first_row_top + index * row_height + 15
     cells: Html = """
-      <tspan x="50">{entry.place.square.name()}</tspan><tspan x="114">{entry.place.bites}</tspan><tspan x="{list_width - 8}" class="right">{rank_text(entry, method)}</tspan>
+      <tspan x="50">{entry.place.square.name()}</tspan><tspan x="114">{entry.place.bites}</tspan><tspan x="{list_width - 8}" class="right">{wording.rank(entry, method)}</tspan>
       """
     parts.push(
       if index == 0 {

@@ -19,7 +19,12 @@ pub data Turn {
 
 // A search from start to finish. Its first turn is at tick 1, and it has one at each tick until it
 // finishes.
-pub data Lane { method: Method, turns: List<Turn>, route: Route? }
+pub data Lane {
+  method: Method,
+  turns: List<Turn>,
+  route: Route?,
+  bookmark: Search?,  // As it stood at the tick that was asked for, unless it had finished.
+}
 
 pub data Race { maze: Maze, bites_allowed: Size, lanes: List<Lane> }
 
@@ -52,7 +57,7 @@ spec fn stops_at_the_goal(maze: Maze, lane: Lane) -> Bool {
     and every i in 0..lane.turns.size - 1 { lane.turns[i].taken.place.square != maze.goal }
 }
 
-fn run_lane(maze: Maze, method: Method, bites_allowed: Size) -> Lane {
+fn run_lane(maze: Maze, method: Method, bites_allowed: Size, bookmark_tick: Int?) -> Lane {
   claim result.method == method and is_right(maze, bites_allowed, result)
   claim every turn in result.turns { takes_the_lowest(turn) }
   claim stops_at_the_goal(maze, result)
@@ -63,6 +68,7 @@ fn run_lane(maze: Maze, method: Method, bites_allowed: Size) -> Lane {
   }
 
   var search = Search(maze, method, bites_allowed), turns = List<Turn>()
+  var bookmark: Search? = none
   while not search.is_finished() {
     decreases place_count(maze, bites_allowed) - search.taken.size
     invariant search.taken.size <= place_count(maze, bites_allowed)
@@ -78,16 +84,17 @@ fn run_lane(maze: Maze, method: Method, bites_allowed: Size) -> Lane {
     }
 
     proof next_is_worth_its_bites(search)
+    if bookmark_tick == turns.size + 1 { bookmark = search }
     taken = search.waiting[0]
     front = copy search.waiting.first_items(front_size)
     waiting_count = search.waiting.size
     turns.push(Turn { taken, joined: search.tick(), front, waiting_count })
   }
 
-  Lane { method, turns, route: search.route() }
+  Lane { method, turns, route: search.route(), bookmark }
 }
 
-pub fn run(maze: Maze, bites_allowed: Size) -> Race {
+pub fn run(maze: Maze, bites_allowed: Size, bookmark_tick: Int? = none) -> Race {
   claim identical(result.maze, maze) and result.bites_allowed == bites_allowed
   claim result.lanes.map(lane => lane.method) == [:breadth_first, :dijkstra, :a_star]
   claim every lane in result.lanes { is_right(maze, bites_allowed, lane) }
@@ -105,7 +112,7 @@ pub fn run(maze: Maze, bites_allowed: Size) -> Race {
   Race {
     maze,
     bites_allowed,
-    lanes: Method.all.map(method => run_lane(maze, method, bites_allowed)),
+    lanes: Method.all.map(method => run_lane(maze, method, bites_allowed, bookmark_tick)),
   }
 }
 

@@ -1,6 +1,6 @@
 // How a race is put into words, in the picture and on the terminal.
 import ./race { Lane, Race }
-import ./search { Method, Place }
+import ./search { Entry, Method, Place }
 
 pub fn bites(count: Int) -> Text { count.with_noun("bite", "bites") }
 pub fn steps(count: Int) -> Text { count.with_noun("step", "steps") }
@@ -8,6 +8,14 @@ pub fn ticks(count: Int) -> Text { count.with_noun("tick", "ticks") }
 
 pub fn place(it: Place) -> Text {
   if it.bites == 0 { it.square.name() } else { "{it.square.name()} with {bites(it.bites)}" }
+}
+
+pub fn rank(entry: Entry, method: Method) -> Text {
+  if method.looks_ahead {
+    "{entry.distance} + {entry.estimate} = {entry.rank()}"
+  } else {
+    "{entry.rank()}"
+  }
 }
 
 pub table rule(method: Method) -> Str {
@@ -20,13 +28,17 @@ pub table rule(method: Method) -> Str {
 // choice if that's in view on its list, and otherwise with the next in line.
 pub fn reason(race: Race, lane: Lane, tick: Int) -> Text {
   turn = lane.turns[tick - 1]
-  taken = turn.taken
   others = turn.front[1..]
   rival = others.first_where(entry => race.lanes.any(other => other.choice(tick) == entry.place))
     else others.first()
     else panic("searches can only disagree where there's a choice")
 
-  why = if lane.method is :breadth_first {
+  comparison(turn.taken, rival, lane.method)
+}
+
+// Says why `taken` is ahead of `rival` on a list.
+pub fn comparison(taken: Entry, rival: Entry, method: Method) -> Text {
+  why = if method is :breadth_first {
     "it joined the list first"
   } else if taken.rank() < rival.rank() {
     "{taken.rank()} beats {rival.rank()}"

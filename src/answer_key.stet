@@ -1,0 +1,78 @@
+// Writes a race as text, with each search's whole list and her reasons, a tick at a time.
+import ./maze { Maze }
+import ./moments { Span }
+import ./race { Lane, Race }
+import ./search { Attempt, Entry, Method, Place, Search }
+import ./wording
+
+// The race has to have been run with a bookmark at the span's first tick. The searches go on again
+// from there, since a race records too little of each tick to explain it.
+pub fn write<E>(race: Race, span: Span, put: fn(Str) fails E) {
+  require race.lanes.all(lane => {
+    span.first > lane.turns.size or lane.bookmark?.taken.size == span.first - 1
+  })
+
+  var searches = race.lanes.map(lane => lane.bookmark)
+  paused_tick = race.first_disagreement()
+  for tick in span.first..=span.last {
+    for index, lane in race.lanes {
+      if tick > lane.turns.size { continue }
+      edit search = searches[index] else panic("a search that's unfinished has a bookmark")
+      choice = if tick == paused_tick {
+        wording.reason(race, lane, tick)
+      } else {
+        choice_from(search.waiting, lane.method)
+      }
+
+      put(block(search, tick, choice))
+      _ = search.tick()
+    }
+  }
+
+  if span.last > race.last_tick() {
+    put("End\n")
+    for lane in race.lanes { put("  {lane.method.title}: {route(lane, race.maze)}\n") }
+  }
+}
+
+fn choice_from(waiting: [Entry], method: Method) -> Text {
+  next = waiting.get(1) else return "{wording.place(waiting[0].place)}: nothing else is waiting"
+  wording.comparison(waiting[0], next, method)
+}
+
+fn block(search: Search, tick: Int, choice: Str) -> Text {
+  method = search.method
+  list = search.waiting.map(entry => listed(entry, method)).join(", ")
+  var text = "Tick {tick}, {method.title}\n  waiting: {list}\n  takes {choice}\n"
+  for attempt in search.attempts() { text.add("  {verdict(attempt, method)}\n") }
+  text
+}
+
+fn listed(entry: Entry, method: Method) -> Text {
+  "{wording.place(entry.place)} at {wording.rank(entry, method)}"
+}
+
+fn verdict(attempt: Attempt, method: Method) -> Text {
+  match attempt {
+    :no_bite_left(square) => "{square.name()} is corn, and no bite is left"
+    :joins(entry) => "{listed(entry, method)} joins"
+    :replaces(entry, longer) => "{listed(entry, method)} replaces {listed(longer, method)}"
+    :is_no_better(entry, known) => {
+      // Both lead to the same square, so they have the same estimate.
+      other = Entry { ..entry, place: known.place, distance: known.distance }
+      "{listed(entry, method)} is no better than {listed(other, method)}"
+    }
+  }
+}
+
+fn route(lane: Lane, maze: Maze) -> Text {
+  found = lane.route else return "unreachable"
+  var place = Place { square: maze.start, bites: 0 }, text = wording.place(place)
+  for square in found.steps {
+    place.square = square
+    if maze.ground(square) == :corn { place.bites += 1 }
+    text.add(", {wording.place(place)}")
+  }
+
+  text
+}
