@@ -1,5 +1,5 @@
 // Plays each race back a frame at a time, and compares what's in view with a plain search.
-import ./model { Run, Way }
+import ./model { Run, Way, name_of, rank, reason }
 import ./samples { Lesson, hard_lessons, random_lesson }
 import ./search { Method, Place }
 import ./svg { Shape, frame, in_part, of_kind, texts }
@@ -14,13 +14,6 @@ fn Expected.start_of(self, tick: Int) -> Int {
 fn Expected.choices(self, tick: Int) -> List<Place> {
   @runs.map(run => run.lists[tick - 1][0].place)
 }
-
-fn name_of(place: Place) -> Text {
-  layer = if place.bites == 0 { "" } else { " with {place.bites.with_noun("bite", "bites")}" }
-  place.square.name() + layer
-}
-
-fn rank(way: Way) -> Int { way.distance + way.left }
 
 fn list_lines(list: [Way], method: Method, tick: Int) -> List<Text> {
   var lines: List<Text> = [
@@ -86,22 +79,6 @@ fn expect_tracks(lane: LaneView, shown: [Shape], taken: [Way], lesson: Lesson) {
   }
 
   expect of_kind(shown, "trail").flat_map(path => lane.strokes(path)) == trails
-}
-
-fn reason(list: [Way], method: Method, choices: [Place]) -> Text {
-  (taken, others) = (list[0], list.first_items(8)[1..])
-  rival = others.first_where(way => choices.has(way.place)) else others[0]
-  (ours, theirs) = (taken.priority(method), rival.priority(method))
-  expect ours < theirs
-  why = match (ours.0 == theirs.0, ours.1 == theirs.1, ours.2 == theirs.2) {
-    (false, _, _) => "{rank(taken)} beats {rank(rival)}"
-    (true, false, _) => "tied at {rank(rival)}, but fewer bites"
-    (true, true, false) => "tied at {rank(rival)}, but nearer the goal"
-    _ if method is :breadth_first => "it joined the list first"
-    else => "tied at {rank(rival)}, but it joined first"
-  }
-
-  "{name_of(taken.place)} before {name_of(rival.place)}: {why}"
 }
 
 fn expect_lane(lane: LaneView, method: Method, expected: Expected) {

@@ -19,8 +19,13 @@ pub fn Way.priority(self, method: Method) -> (Int, Int, Int, Int) {
   (@distance + @left, @place.bites, @left, @ticket)
 }
 
+// What came of stepping to a neighbor.
+pub type Outcome = starved | joined | replaced(Way) | matched(Way)
+pub data Try { way: Way, outcome: Outcome }
+
 pub data Run {
   lists: List<List<Way>>,  // The waiting list at each tick. Its first way is the one that's taken.
+  tries: List<Try>,
   leftover: List<Way>,
   arrival: Place?,
 }
@@ -34,13 +39,14 @@ pub fn run(lesson: Lesson, method: Method) -> Run {
   }
 
   var waiting: List<Way> = [first], known: List<Way> = [first], lists = List<List<Way>>()
+  var tries = List<Try>()
   while not waiting.is_empty() {
     waiting.sort_by(way => way.priority(method))
     lists.push(waiting)
     taken = waiting.remove(0)
     here = taken.place.square
     if here == goal {
-      return Run { lists, leftover: waiting, arrival: taken.place }
+      return Run { lists, tries, leftover: waiting, arrival: taken.place }
     }
 
     for (down, right) in [(0, 1), (1, 0), (0, -1), (-1, 0)] {
@@ -48,9 +54,6 @@ pub fn run(lesson: Lesson, method: Method) -> Run {
       symbol = lesson.symbol(square) else continue
       place = Place { square, bites: taken.place.bites + if symbol == '#' { 1 } else { 0 } }
       distance = taken.distance + if method is :breadth_first { 1 } else { cost_of(symbol) }
-      rivals = known.filter(way => way.place.square == square and way.place.bites <= place.bites)
-      if place.bites > lesson.bites or rivals.any(way => way.distance <= distance) { continue }
-
       way = Way {
         place,
         distance,
@@ -60,13 +63,27 @@ pub fn run(lesson: Lesson, method: Method) -> Run {
         ticket: known.size,
       }
 
+      rivals = known.filter(it => it.place.square == square and it.place.bites <= place.bites)
+      outcome: Outcome = if place.bites > lesson.bites {
+        :starved
+      } else if rivals.any(it => it.distance <= distance) {
+        :matched(rivals.sorted_by(it => (it.distance, it.place.bites))[0])
+      } else if waiting.first_where(it => it.place == place) is some(longer) {
+        :replaced(longer)
+      } else {
+        :joined
+      }
+
+      tries.push(Try { way, outcome })
+      if outcome is :starved | :matched(_) { continue }
+
       waiting.retain(other => other.place != place)
       waiting.push(way)
       known.push(way)
     }
   }
 
-  Run { lists, leftover: [], arrival: none }
+  Run { lists, tries, leftover: [], arrival: none }
 }
 
 fn left(method: Method, from: Square, goal: Square) -> Int {
@@ -83,4 +100,28 @@ pub fn first_disagreement(runs: [Run]) -> Int? {
   }
 
   none
+}
+
+pub fn name_of(place: Place) -> Text {
+  layer = if place.bites == 0 { "" } else { " with {place.bites.with_noun("bite", "bites")}" }
+  place.square.name() + layer
+}
+
+pub fn rank(way: Way) -> Int { way.distance + way.left }
+
+// The first way is compared with one of `choices` if that's in view, or else with the next in line.
+pub fn reason(list: [Way], method: Method, choices: [Place]) -> Text {
+  (taken, others) = (list[0], list.first_items(8)[1..])
+  rival = others.first_where(way => choices.has(way.place)) else others[0]
+  (ours, theirs) = (taken.priority(method), rival.priority(method))
+  expect ours < theirs
+  why = match (ours.0 == theirs.0, ours.1 == theirs.1, ours.2 == theirs.2) {
+    (false, _, _) => "{rank(taken)} beats {rank(rival)}"
+    (true, false, _) => "tied at {rank(rival)}, but fewer bites"
+    (true, true, false) => "tied at {rank(rival)}, but nearer the goal"
+    _ if method is :breadth_first => "it joined the list first"
+    else => "tied at {rank(rival)}, but it joined first"
+  }
+
+  "{name_of(taken.place)} before {name_of(rival.place)}: {why}"
 }
