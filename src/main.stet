@@ -49,13 +49,28 @@ fn holds_a_maze(path: Path, given: [u8]) -> Bool {
   existing = io.stat(path) else return false
   if existing.kind != :file or existing.size == 0 { return false }
 
-  // An earlier picture may be too large to read whole.
+  // An earlier picture or answer key may be too large to read whole. A title can begin as a key
+  // does, so that's still searched.
   file = io.open(path)
-  if file.read_exact(0, 5) is some(start) and start == "<svg ".bytes { return false }
+  if file.read_exact(0, 5) is some(start) {
+    if start == "<svg ".bytes { return false }
+    if start == "Tick ".bytes { return file_contains(file, given.trim()) }
+  }
 
   contents = file.read_all()
   _ = maze.parse(contents) catch _ { return contents.contains(given.trim()) }
   true
+}
+
+fn file_contains(file: io.File, wanted: [u8]) -> Bool {
+  var recent = List<u8>(), is_found = false
+  file.read_with(chunk => {
+    // What's wanted may have begun in an earlier chunk.
+    recent = concat([recent.last_items(wanted.size), chunk])
+    if recent.contains(wanted) { is_found = true }
+  })
+
+  is_found
 }
 
 fn write_failure(e: io.Error, product: Str) -> Failure {

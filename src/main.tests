@@ -388,3 +388,21 @@ test "the key goes where the picture would, and never onto a maze" with scenario
     expect read_file("maze") == ".S\nG#\n"
   })
 }
+
+test "an earlier key is replaced, unless the maze is in it too" with scenarios {
+  with_tool(() => {
+    key = run_command("maze --trace").stdout
+    write_file("out", key)
+    expect run_command("maze --trace --at end -o out").exit_code == 0
+    expect read_file("out") == run_command("maze --trace --at end").stdout
+
+    // The maze lies across the end of a chunk, whichever power of two that is.
+    for power in 12..=20 {
+      lesson = key.pad_end((1 << power) - 5) + muddy_maze + key
+      write_file("out", lesson)
+      expect run_command("maze --trace -o out")
+        == CommandResult { exit_code: 2, stderr: "cornrace: --out would overwrite a maze\n" }
+      expect read_file("out") == lesson
+    }
+  })
+}

@@ -1,11 +1,12 @@
 #!/usr/bin/env python3
-"""Crosses each way to pass a maze in with each place to send its picture. A maze is never harmed,
-and the picture goes anywhere else."""
+"""Crosses each way to pass a maze in with each place to send its picture or its answer key. A maze
+is never harmed, and they go anywhere else."""
 import os, pty, subprocess, sys, tempfile
 from pathlib import Path
 
 MAZE = b"S9G\n.#.\n...\n"
 PICTURE = subprocess.run([os.environ["PROGRAM"]], input=MAZE, capture_output=True, check=True).stdout
+KEY = subprocess.run([os.environ["PROGRAM"], "--trace"], input=MAZE, capture_output=True, check=True).stdout
 
 # Each has what the file called maze holds, and a command that reads it.
 WAYS_IN = [
@@ -21,6 +22,7 @@ WAYS_IN = [
     (MAZE.replace(b"9", b"~"), "tr '~' 9 < maze | cornrace"),
     (b"Lesson one\n" + MAZE, "exec < maze; read -r _; cornrace"),
     (b"<Lesson one>\n" + MAZE, "tail -n +2 maze | cornrace"),
+    (b"Tick by tick\n" + MAZE, "tail -n +2 maze | cornrace"),
 ]
 
 ONTO_A_MAZE = [
@@ -38,6 +40,9 @@ ELSEWHERE = [
     (">> out", b"Some notes\n", b"Some notes\n" + PICTURE),
     ("-o /dev/stdout >> out", PICTURE, PICTURE + PICTURE),
     ("| cat > out", None, PICTURE),
+    ("-o out", KEY, PICTURE),
+    ("--trace -o out", PICTURE, KEY),
+    ("--trace >> out", KEY, KEY + KEY),
 ]
 
 problems = []
@@ -89,6 +94,7 @@ def check_terminal(arguments):
 for maze, way_in in WAYS_IN:
     for way_out in ONTO_A_MAZE:
         check(f"{way_in} {way_out}", maze, 2)
+        check(f"{way_in} --trace {way_out}", maze, 2)
     for way_out, before, after in ELSEWHERE:
         check(f"{way_in} {way_out}", maze, 0, before, after)
 
