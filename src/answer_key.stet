@@ -2,7 +2,7 @@
 import ./maze { Maze }
 import ./moments { Span }
 import ./race { Lane, Race }
-import ./search { Attempt, Entry, Method, Place, Search }
+import ./search { Attempt, Entry, Method, Place }
 import ./wording
 
 // The race has to have been run with a bookmark at the span's first tick. The searches go on again
@@ -24,8 +24,9 @@ pub fn write<E>(race: Race, span: Span, put: fn(Str) fails E) {
         choice_from(search.waiting, lane.method)
       }
 
-      put(block(search, tick, choice))
-      _ = search.tick()
+      list = search.waiting.map(entry => listed(entry, lane.method)).join(", ")
+      put("Tick {tick}, {lane.method.title}\n  waiting: {list}\n  takes {choice}\n")
+      for attempt in search.explained_tick() { put("  {verdict(attempt, lane.method)}\n") }
     }
   }
 
@@ -38,14 +39,6 @@ pub fn write<E>(race: Race, span: Span, put: fn(Str) fails E) {
 fn choice_from(waiting: [Entry], method: Method) -> Text {
   next = waiting.get(1) else return "{wording.place(waiting[0].place)}: nothing else is waiting"
   wording.comparison(waiting[0], next, method)
-}
-
-fn block(search: Search, tick: Int, choice: Str) -> Text {
-  method = search.method
-  list = search.waiting.map(entry => listed(entry, method)).join(", ")
-  var text = "Tick {tick}, {method.title}\n  waiting: {list}\n  takes {choice}\n"
-  for attempt in search.attempts() { text.add("  {verdict(attempt, method)}\n") }
-  text
 }
 
 fn listed(entry: Entry, method: Method) -> Text {

@@ -6,8 +6,6 @@ pub type Tick = Int where it >= 1
 // Moments in a row, with both ends included. The finished race counts as the tick after the last.
 pub data Span { first: Tick, last: Tick } where first <= last
 
-pub fn Span.has(self, tick: Int) -> Bool { @first <= tick <= @last }
-
 // A moment as the instructor names it, before the race's length is known.
 pub type Mark = tick(Tick) | end
 

@@ -1,6 +1,12 @@
 // One search, which takes a square at a time. The three methods differ only in how they order the
 // squares that are waiting.
-part attempts, proofs/trail, proofs/shortest, proofs/ending, proofs/loops, proofs/layers
+part attempts
+part proofs/trail
+part proofs/shortest
+part proofs/ending
+part proofs/loops
+part proofs/layers
+part proofs/reasons
 
 import ./maze { Maze, Square }
 import ./rules {
@@ -146,11 +152,21 @@ fn estimate_from(square: Square, maze: Maze, method: Method) -> Int {
 }
 
 // The way to `square` through `from`, which has this position among those taken. Returns none for a
-// square outside the maze.
-fn step(maze: Maze, method: Method, from: Entry, position: Size, square: Square) -> Entry? {
+// square outside the maze, and for corn when no bite is left.
+inline fn step(
+  maze: Maze,
+  method: Method,
+  bites_allowed: Size,
+  from: Entry,
+  position: Size,
+  square: Square,
+) -> Entry? {
   ground = try maze.ground(square)
+  bites = from.place.bites + if ground is :corn { 1 } else { 0 }
+  if bites > bites_allowed { return none }
+
   Entry {
-    place: Place { square, bites: from.place.bites + if ground is :corn { 1 } else { 0 } },
+    place: Place { square, bites },
     distance: from.distance + if method.weighs_mud { ground.cost() } else { 1 },
     estimate: estimate_from(square, maze, method),
     came_from: position,
@@ -187,7 +203,8 @@ pub fn Search.tick(edit self) -> List<Entry> {
 
   // A square joins a layer only if that beats the ways to it that were known at the time.
   claim every other in result { beats(other, old @waiting) and beats(other, old @taken) }
-  claim every other in result { @waiting.has(other) }
+  claim every other in result { @waiting.has(other) and other.came_from == @taken.size - 1 }
+  claim if @has_arrived() { result.is_empty() }
 
   entry = @waiting.remove(0)
   @taken.push(entry)
@@ -225,19 +242,19 @@ pub fn Search.tick(edit self) -> List<Entry> {
 
     invariant every other in joined { beats(other, old @waiting) and beats(other, old @taken) }
     invariant every other in @waiting { was_better(@taken, other) }
-    invariant every other in joined { @waiting.has(other) }
+    invariant every other in joined { @waiting.has(other) and other.came_from == @taken.size - 1 }
     invariant every other in joined {
       every i in tried..4 { other.place.square != neighbors[i] }
     }
 
-    next = step(@maze, @method, entry, @taken.size - 1, square) else continue
-    bites = next.place.bites
-    if bites > @bites_allowed { continue }
+    next = step(@maze, @method, @bites_allowed, entry, @taken.size - 1, square) else continue
     if is_matched(@shortest, next.place, next.distance) { continue }
 
     prove may_precede(@method, entry, next)
     prove every other in @waiting {
-      if @method is :dijkstra and other.place.square == square and bites < other.place.bites {
+      if @method is :dijkstra
+          and other.place.square == square
+          and next.place.bites < other.place.bites {
         other.distance < next.distance
       }
     }

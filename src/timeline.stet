@@ -31,6 +31,10 @@ pub proof fn only_the_pause_is_longer(timeline: Timeline, tick: Tick) {
       + if timeline.paused_tick == tick { timeline.pause_time.ms() } else { 0 }
 }
 
+pub proof fn a_stretch_starts_at_once(timeline: Timeline) {
+  claim timeline.start_of(timeline.span.first) == 0
+}
+
 type Display = shown | hidden
 
 // An Html template takes no values in <set>. Only numbers and fixed words go into this one.
@@ -46,8 +50,29 @@ fn set_display(display: Display, begin_ms: Int, end_ms: Int) -> Html {
 // When a part of the picture is in view, within a span.
 type Showing = at_no_time | throughout | from(Tick) | between(Tick, Tick)
 
+spec fn is_in_view(it: Showing, tick: Int) -> Bool {
+  match it {
+    :at_no_time => false
+    :throughout => true
+    :from(first) => first <= tick
+    :between(first, end) => first <= tick < end
+  }
+}
+
 // Cuts a part's time in the whole race down to a span. It has no `end` if it stays for good.
 fn showing(span: Span, first: Tick, end: Tick?) -> Showing {
+  claim every tick in span.first..=span.last {
+    is_in_view(result, tick)
+      == (first <= tick and if end is some(gone) { tick < gone } else { true })
+  }
+
+  // Nothing changes after the span's last moment, and nothing at all in a still.
+  claim every tick: Int {
+    if tick > span.last { is_in_view(result, tick) == is_in_view(result, span.last) }
+  }
+
+  claim if span.first == span.last { result is :at_no_time | :throughout }
+
   if first > span.last { return :at_no_time }
   if end is some(gone) and gone <= span.last {
     return if gone <= span.first { :at_no_time } else { :between(max(first, span.first), gone) }
