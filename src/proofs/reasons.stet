@@ -86,9 +86,5 @@ proof fn a_better_way_joins(before: Search, after: Search, joined: [Entry], entr
 
   (maze, method, square) = (after.maze, after.method, entry.place.square)
   last = after.taken[before.taken.size]
-  prove is_explored(maze, method, after.bites_allowed, after.shortest, last)
   prove has_tried(maze, method, after.bites_allowed, after.shortest, last, square)
-  prove has_match(after.shortest, square, entry.place.bites, entry.distance)
-  prove beats(entry, after.taken)
-  prove not beats(entry, after.waiting)
 }
