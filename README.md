@@ -4,6 +4,7 @@ Sets three cows loose in a corn maze, to teach route finding. One searches bread
 Dijkstra's method and one by A*. The command writes an animated SVG of the race, which plays in a
 web browser. Each search has a lane, with its waiting list and a map for each number of bites used.
 The race pauses at the first choice where the cows disagree, and says why each chose as she did.
+It can also give a still of one tick, a stretch of the race, or an answer key as text.
 
 Dijkstra and A* take the lowest rank, and among equal ranks the square with the fewest bites used,
 so their routes eat no corn that they could walk around at the same cost. Breadth-first stays a
@@ -29,13 +30,45 @@ With no files named, it reads standard input and prints the SVG. This goal is un
 | Option | Meaning | Default |
 |-|-|-|
 | `-b`, `--bites N` | how many walls a cow may eat through | 0 |
-| `-o`, `--out FILE` | where to save the SVG | print it |
+| `-o`, `--out FILE` | where to save the SVG or the answer key | print it |
+| `--at WHEN` | the moment or the stretch to show, such as `40`, `end`, `40-60` or `40-end` | `1-end` |
+| `--trace` | give the answer key instead of the picture | |
 | `--tick TIME` | how long each tick is shown, from 1ms to 1h | 400ms |
 | `--pause TIME` | how much longer the first disagreement is shown, up to 1h | 6s |
 
 It exits with 0 when it has drawn a race, even to an unreachable goal, with 1 for a mistake in the
-maze, with 2 for a wrong option, an unreadable maze or a picture that would overwrite a maze, and
-with 3 if it can't write the picture. A pipe that closes early ends it quietly, with 141.
+maze, with 2 for a wrong option, a tick past the race's last, an unreadable maze or output that
+would overwrite a maze, and with 3 if it can't write the picture or the answer key. A pipe that
+closes early ends it quietly, with 141.
+
+## Stills, stretches and the answer key
+
+    out/cornrace mazes/farm.txt --bites 2 --at 2 --out out/slide.svg
+    out/cornrace mazes/farm.txt --bites 2 --at 25-40 --out out/replay.svg
+    out/cornrace mazes/farm.txt --bites 2 --at 3 --trace
+
+A moment is a tick's number, or `end` for the finished race. One moment gives a still, with no
+animation or hidden parts, for a slide. A stretch includes both its ends. It starts at once with
+what earlier ticks left, pauses only if it includes the first disagreement, and stays on its last
+moment. The summary always covers the whole race, and `--tick` and `--pause` affect only animations.
+
+The answer key has a block for each unfinished search at each tick:
+
+    Tick 3, Breadth-first
+      waiting: A4 at 1, A2 at 1, C3 at 2, B4 with 1 bite at 2, B2 with 1 bite at 2
+      takes A4 before A2: it joined the list first
+      B4 with 1 bite at 2 is no better than B4 with 1 bite at 2
+      A5 at 2 joins
+
+`waiting` is her whole list, with each square's rank. `takes` compares her square with the next in
+line, or at the paused tick gives the pause's reason. Unless she took the goal, each neighbor but
+the one that she came from then gets a line. It joins, or replaces a longer way that was waiting in
+its layer, or is corn when no bite is left, or is no better than the shortest known way with as few
+bites or fewer. The moment `end` gives each search's route, or says `unreachable`.
+
+Whole lists make a long key: 30 by 30 squares with 3 bites made 17 MB, and 200 by 200 made 15 GB in
+a minute and a half. At that size, a still or ten ticks of the key took under 3 seconds, and the
+whole animation about 4.
 
 ## Writing a maze
 
@@ -69,7 +102,7 @@ Proved of the searches, for every maze and number of bites:
 - At each tick a search takes exactly one square, with the lowest rank on its waiting list. Every
   other square goes on waiting. It takes nothing after the goal.
 - A square joins a layer's list only by a shorter way than each one to it, with as few bites or
-  fewer, that's waiting or has been taken. That it always joins then is only tested.
+  fewer, that's waiting or has been taken.
 - A route leads from the start to the goal through neighboring squares, visits none twice, uses no
   more bites than allowed, and has the cost and the bites that are recorded for it.
 - No allowed route is cheaper than Dijkstra's or A*'s, so their costs are equal. None has fewer
@@ -79,18 +112,30 @@ Proved of the searches, for every maze and number of bites:
 - When Dijkstra takes a square in a layer, every walk to it with fewer bites costs more.
 - A search ends without a route exactly when there's no allowed route.
 
+Proved of each tick as it's explained for the answer key, before that's put into words:
+- Unless the goal was taken, each neighbor in the maze is explained, except the square that the cow
+  came from, and no other square is.
+- Each explanation is true. A way that joins or replaces another is shorter than all that were known
+  with as few bites or fewer, and what it replaces was waiting in its layer. Corn is refused only
+  when no bite is left. A way that's no better is compared with a real one that's no longer: the
+  shortest known with as few bites or fewer, and of those the one with the fewest bites.
+- The next list has just the entries of the last, less the square taken and those replaced, plus
+  those that joined or replaced them.
+
 Proved of the maze, the clock and the layout:
 - A maze that's accepted is a rectangle. Each square has the ground that its symbol stands for, and
   the start and the goal are at an `S` and a `G`. Which texts are accepted is only tested.
 - The tick that's picked for the pause is the first at which the searches' choices differ, and
   there's none only if they never do. On the clock, every other tick has the same length.
+- A stretch's clock starts at 0. When a part's ticks are cut down to a still or a stretch, it keeps
+  exactly those of its ticks that are picked. Nothing changes after the last, or at all in a still.
 - The layout's layers go up to the highest that any search is recorded to have reached, and no
   further. It gives each square of each layer a spot that overlaps no other square's, inside its
-  lane and clear of the waiting list. This and the clock's proof leave out numbers that overflow 64
+  lane and clear of the waiting list. This and the clock's proofs leave out numbers that overflow 64
   bits, where the command would panic.
 
 The proofs stop at the recorded race and those positions and times. Nothing is proved of the SVG's
-text. These are only tested:
+text or the answer key's. These are only tested:
 - **The picture and the printed results.** The tests read the SVG back without the code that drew
   it, on generated mazes of up to 8 by 7 squares and 9 bites, and on some harder ones.
   - The drawn maze and its labels are compared with the given text (src/maps.tests).
@@ -99,8 +144,15 @@ text. These are only tested:
     the summary give (src/routes.tests).
   - Each frame's lists, ranks, cows, tracks, clock and pause match a plain search's
     (src/frames.tests).
+  - Each frame of a still or a stretch has the same shapes as the whole animation's, in the same
+    order (src/timeline.tests).
   - One race is played in Chromium. At the end of three more, its pixels show that no route or arc
-    touches a label (test/labels.py). Colors, the sprites' art and other browsers aren't checked.
+    touches a label, and at three pauses that the ring doesn't (test/labels.py). Colors, the
+    sprites' art, other browsers and slide programs aren't checked.
+- **The answer key's words and order, its `takes` lines, and that it tells the picture's race,**
+  against the same plain search (src/answer_key.tests).
+- **That a still or ten ticks of the key take no longer than the animation,** on one maze of 200 by
+  200 squares with 3 bites (test/large_parts.py).
 - **The order of ties, the reasons at the pause, and the lists that are recorded at each tick,**
   against that plain search (src/model.tests).
 - **The options, and refusing to overwrite a maze.** It's proved that a run writes one file at most,
