@@ -25,6 +25,9 @@ None.
 13. The answer key tells the same race as the picture, and its reasons are true.
 14. Each list in the answer key is that search's previous one, less the square taken and those
     replaced, plus those that joined or replaced them.
+15. The cost given for a route is the sum of what its squares cost, with each boardwalk counted as 0.
+16. A maze with no boardwalk gives exactly the same picture, answer key and summary as it did before
+    there were boardwalks.
 
 ## Other rules
 - Eating corn costs 1, like a step on a path, and a bite.
@@ -32,7 +35,12 @@ None.
 - A search finishes when it takes the goal, in any layer, or when its list runs out. Its route and
   result appear a tick later.
 - Neighbors are tried in the order right, down, left, up.
-- A*'s estimate is the rows plus the columns between a square and the goal.
+- A boardwalk costs 0 and no bite, but is still one step and one tick. Breadth-first ignores it as
+  she ignores mud.
+- A*'s estimate is the steps left, which are the rows plus the columns between a square and the
+  goal, less those that a boardwalk could make free: one for each smaller distance from the goal at
+  which the maze has a boardwalk. Counting those too would break rules 2 and 7. On a maze with a
+  boardwalk, the rule beside her name says so.
 - Among equal ranks, Dijkstra and A* take the square with the fewest bites used. After that A*
   prefers the lower estimate, and then both prefer the square that joined first. Their lists show
   this order. Breadth-first's list is a plain queue.
@@ -49,11 +57,12 @@ None.
 - At the pause, a cow's square is compared with another cow's choice if that's in view on her list,
   and otherwise with the next in line. If bites decide, her reason ends in "but fewer bites".
 - A route and its dotted arcs hide no label: not the S, a map's title, a column's letter, a row's
-  number, a rank or the cost of mud.
+  number, a rank, or the cost of mud or a boardwalk.
 - The pause's ring hides neither the S nor a neighbor's rank.
 - While the goal waits, it's still a barn, and shows its rank as any waiting square does.
 - The picture's legend explains the route, and the dotted arc that leads to the next layer at each
-  bite.
+  bite. It says `boardwalk: costs nothing` only if the maze has one.
+- A boardwalk is drawn in every layer as planks, labeled 0.
 - A viewer that can't animate shows the last moment that was picked, which is the end of the race
   unless `--at` says otherwise.
 - A stretch that ends at the paused tick stays on the banner and the reasons.
