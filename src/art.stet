@@ -11,6 +11,7 @@ pub type Sprite =
   | costs
   | axes
   | corn
+  | boardwalk
   | start
   | goal
   | eaten
@@ -20,19 +21,29 @@ pub type Sprite =
   | cow
 
 // Sprites are drawn 24 pixels wide, and scaled here to fill a square.
-pub fn sprites(cell: Int) -> Html {
+pub fn sprites(cell: Int, has_boardwalk: Bool) -> Html {
   scale = (F64(cell) / 24.0).to_fixed(4)
   var mud = List<Html>()
   for amount in 2..=9 {
     mud.push("""
       <g id="mud{amount}" transform="scale({scale})"><rect width="24" height="24" fill="#7a4a21" opacity="0.{amount * 6 + 28}"/><path d="M12 8q2-2 4 0t4 0M4 18q2-2 4 0t4 0" fill="none" stroke="#4d2c10" opacity="0.5"/></g>
-      <g id="cost{amount}" transform="scale({scale})"><text x="4" y="8" class="mud">{amount}</text></g>
+      {cost_sprite(amount, scale)}
 
       """)
   }
 
+  planks: Html = if has_boardwalk {
+    """
+      <g id="boardwalk" transform="scale({scale})"><rect width="24" height="24" fill="#6b4413"/><path d="M3 1v22M9 1v22M15 1v22M21 1v22" stroke="#f2c063" stroke-width="5"/><path d="M3 4h21M3 20h21" stroke="#6b4413" stroke-dasharray="0 6" stroke-linecap="round"/></g>
+      {cost_sprite(0, scale)}
+
+      """
+  } else {
+    ""
+  }
+
   """
-    {mud}<g id="corn" transform="scale({scale})"><rect width="24" height="24" fill="#3f7d32"/><ellipse cx="12" cy="11" rx="2.8" ry="7" fill="#f0cb45"/><path d="M12 22Q5 19 5 9Q11 13 12 22Q13 13 19 9Q19 19 12 22" fill="#79b851"/></g>
+    {mud}{planks}<g id="corn" transform="scale({scale})"><rect width="24" height="24" fill="#3f7d32"/><ellipse cx="12" cy="11" rx="2.8" ry="7" fill="#f0cb45"/><path d="M12 22Q5 19 5 9Q11 13 12 22Q13 13 19 9Q19 19 12 22" fill="#79b851"/></g>
     <g id="start" transform="scale({scale})"><circle cx="12" cy="12" r="9" fill="#33302a"/><text x="12" y="16" class="start">S</text></g>
     <g id="goal" transform="scale({scale})"><path d="M3 22V10L6 4L12 1L18 4L21 10V22Z" fill="#c62f21"/><path d="M8 21V12H16V21ZL16 12M8 12L16 21" fill="none" stroke="#fff" stroke-width="1.3"/></g>
     <g id="eaten" transform="scale({scale})"><rect width="24" height="24" fill="#dfe8b4"/><path d="M5 22v-5M10 22v-3M14 22v-6M19 22v-4" stroke="#3f7d32" stroke-width="2"/></g>
@@ -44,20 +55,28 @@ pub fn sprites(cell: Int) -> Html {
     """
 }
 
+fn cost_sprite(amount: Int, scale: Str) -> Html {
+  """
+    <g id="cost{amount}" transform="scale({scale})"><text x="4" y="8" class="mud">{amount}</text></g>
+    """
+}
+
 pub fn sprite(it: Sprite, at: Point) -> Html { "<use href='#{it}' x='{at.x}' y='{at.y}'/>" }
 
 pub fn ground(it: Ground, at: Point) -> Html {
   match it {
     :path => ""
+    :boardwalk => sprite(:boardwalk, at)
     :mud(cost) => "<use href='#mud{cost}' x='{at.x}' y='{at.y}'/>"
     :corn => sprite(:corn, at)
   }
 }
 
-// The number on a patch of mud. It's apart from the patch, so that lines can pass between them.
+// The number on mud or a boardwalk. It's apart from the ground, so that lines can pass between
+// them.
 pub fn cost(it: Ground, at: Point) -> Html {
-  :mud(amount) = it else return ""
-  "<use href='#cost{amount}' x='{at.x}' y='{at.y}'/>"
+  if it is :path | :corn { return "" }
+  "<use href='#cost{it.cost()}' x='{at.x}' y='{at.y}'/>"
 }
 
 const explained: List<(Sprite, Text)> = [

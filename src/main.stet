@@ -13,7 +13,7 @@ import ./wording
 // Races breadth-first, Dijkstra and A* searches through a corn maze, and animates them in an SVG.
 //
 // A maze has a line for each row: S is the start, G the goal, # corn, . a path that costs 1,
-// ~ mud that costs 5, and 2 to 9 mud that costs that much.
+// ~ mud that costs 5, 2 to 9 mud that costs that much, and 0 a boardwalk that costs nothing.
 data Options {
   maze: cli.FileOrDash?,          // the maze, or else standard input
   bites: Size = 0,                // how many walls a cow may eat through

@@ -406,3 +406,101 @@ test "an earlier key is replaced, unless the maze is in it too" with scenarios {
     }
   })
 }
+
+test "a boardwalk costs nothing and no bite, but is a step and a tick" with scenarios {
+  bitten = "A1, B1, C1 with 1 bite, D1 with 1 bite, E1 with 1 bite"
+  with_tool(() => {
+    for (text, bites, route, result) in [
+      ("S0~0G\n", 0, "A1, B1, C1, D1, E1", "cost 6, 4 steps, 0 bites, after 5 ticks"),
+      ("S0#0G\n", 1, bitten, "cost 2, 4 steps, 1 bite, after 5 ticks"),
+      ("S0#0G\n", 0, "unreachable", "unreachable, after 2 ticks"),
+    ] {
+      expect run_command("--bites {bites} --trace --at end", input: text) == CommandResult {
+        stdout: "End\n  Breadth-first: {route}\n  Dijkstra: {route}\n  A*: {route}\n",
+        stderr: """
+          Breadth-first: {result}
+          Dijkstra:      {result}
+          A*:            {result}
+          The searches never disagree.
+
+          """,
+      }
+    }
+  })
+}
+
+test "counting steps misses a long way round that's nearly free" with scenarios {
+  key = """
+    End
+      Breadth-first: A1, B1, C1
+      Dijkstra: A1, A2, B2, C2, C1
+      A*: A1, A2, B2, C2, C1
+
+    """
+
+  with_tool(() => {
+    ran = run_command("--trace --at end", input: "S9G\n000\n")
+    expect (ran.exit_code, ran.stdout) == (0, key)
+    expect ran.stderr.contains("Dijkstra:      cost 1, 4 steps, 0 bites, after 5 ticks")
+  })
+}
+
+test "the saved picture has planks labeled 0" with scenarios {
+  with_tool(() => {
+    ran = run_command("--out race.svg", input: "S00G\n")
+    expect (ran.exit_code, ran.stdout) == (0, "")
+    expect ran.stderr.contains("Dijkstra:      cost 1, 3 steps, 0 bites, after 4 ticks")
+
+    // B1 and C1, where squares are 48 pixels wide.
+    saved = svg.shapes(read_file("race.svg") else panic("it was saved"))
+    for (part, sprite) in [("field", "#boardwalk"), ("costs", "#cost0")] {
+      expect svg.of_kind(svg.in_part(saved, part), sprite).map(shape => (shape.x, shape.y))
+        == [(48, 0), (96, 0)]
+    }
+
+    expect svg.texts(svg.in_part(saved, "cost0"), "mud") == ["0"]
+  })
+}
+
+test "the letter O isn't a boardwalk" with scenarios {
+  with_tool(() => {
+    expect run_command("", input: "SOG\n") == CommandResult {
+      exit_code: 1,
+      stderr: "cornrace: line 1, column 2: expected S, G, #, ., ~ or 0 to 9\n",
+    }
+  })
+}
+
+test "a maze with a boardwalk is never overwritten" with scenarios {
+  with_tool(() => {
+    write_file("other.txt", "S0G\n")
+    expect run_command("--out other.txt", input: "S.G\n")
+      == CommandResult { exit_code: 2, stderr: "cornrace: --out would overwrite a maze\n" }
+    expect read_file("other.txt") == "S0G\n"
+  })
+}
+
+test "with no boardwalk, A* counts every step that's left" with scenarios {
+  key = """
+    Tick 2, Breadth-first
+      waiting: B1 at 1, A2 at 1
+      takes B1 before A2: it joined the list first
+      C1 at 2 joins
+      B2 at 2 joins
+    Tick 2, Dijkstra
+      waiting: A2 at 1, B1 at 5
+      takes A2 before B1: 1 beats 5
+      B2 at 2 joins
+    Tick 2, A*
+      waiting: A2 at 1 + 3 = 4, B1 at 5 + 1 = 6
+      takes A2 before B1: 4 beats 6
+      B2 at 2 + 2 = 4 joins
+
+    """
+
+  with_tool(() => {
+    ran = run_command("--trace --at 2", input: "S~G\n...\n")
+    expect (ran.exit_code, ran.stdout) == (0, key)
+    expect ran.stderr.contains("Dijkstra:      cost 4, 4 steps, 0 bites, after 5 ticks")
+  })
+}

@@ -7,7 +7,7 @@ import ./search { Entry, Place, Route }
 import ./wording
 
 // Defines the maze once, as sprites that every layer of every lane uses: its ground, the costs of
-// its mud, and the labels of its columns and rows.
+// its mud and boardwalks, and the labels of its columns and rows.
 pub fn maze_sprites(maze: Maze, cell: Int) -> Html {
   (width, height) = (maze.width() * cell, maze.height() * cell)
   var parts = List<Html>(), costs = List<Html>(), axes = List<Html>(), grid = ""

@@ -3,7 +3,7 @@ import ./search { Method }
 import ./svg { Shape, in_part, of_kind, texts }
 import ./viewer { LaneView, drawn }
 
-// Writes the drawn ground out as rows of text, with the number that's shown on each patch of mud.
+// Writes the drawn ground out as rows of text, with the number that's shown on mud and boardwalks.
 fn drawn_ground(all: [Shape], cell: Int) -> List<Text> {
   field = in_part(all, "field")
   area = viewer.area_of(svg.only(field, "rect"))
@@ -19,7 +19,8 @@ fn drawn_ground(all: [Shape], cell: Int) -> List<Text> {
     name = shape.kind.strip_prefix("#") else continue
     number = svg.only(in_part(all, name), "mud").text
     edit symbol = rows[shape.y / cell][shape.x / cell]
-    expect (shape.x % cell, shape.y % cell, symbol) == (0, 0, "mud{number}")
+    under: Text = if number == "0" { "boardwalk" } else { "mud{number}" }
+    expect (shape.x % cell, shape.y % cell, symbol) == (0, 0, under)
     symbol = number
   }
 
@@ -45,9 +46,11 @@ fn expect_maze(lesson: Lesson) {
   expect_labels(in_part(all, "axes"), lesson, cell)
 
   // A sprite is 24 pixels wide until it's scaled, and has to fill one square.
-  for name in [
+  var names: List<Text> = [
     "corn", "mud5", "cost5", "start", "goal", "eaten", "trodden", "waiting", "waiting_goal", "cow",
-  ] {
+  ]
+  if lesson.text.has('0') { names.append(["boardwalk", "cost0"]) }
+  for name in names {
     group = all.first_where(shape => shape.part == name and shape.attribute("id") is not none)
     expect group?.attribute("transform") == "scale({(F64(cell) / 24.0).to_fixed(4)})"
   }

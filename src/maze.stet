@@ -29,17 +29,24 @@ pub fn Square.steps_to(self, other: Square) -> Int {
 }
 
 pub type MudCost = Int where 2 <= it <= 9
-pub type Ground = path | mud(MudCost) | corn
+pub type Ground = path | boardwalk | mud(MudCost) | corn
 
 // What it costs to step onto this ground. Corn takes a bite as well.
 pub fn Ground.cost(self) -> Int {
   match self {
+    :boardwalk => 0
     :path | :corn => 1
     :mud(cost) => cost
   }
 }
 
-pub type Maze { rows: List<List<Ground>>, pub readonly start: Square, pub readonly goal: Square }
+pub type Maze {
+  rows: List<List<Ground>>,
+  pub readonly start: Square,
+  pub readonly goal: Square,
+  // The least that reaching the goal could cost from 0 steps away, from 1 step away, and so on.
+  pub readonly least_costs: List<Int>,
+}
   claim every row in @rows { row.size == @rows[0].size }
   claim is_path(@rows, @start) and is_path(@rows, @goal)
 
@@ -62,6 +69,26 @@ pub fn Maze.ground(self, square: Square) -> Ground? {
   row.get(square.column)
 }
 
+pub fn Maze.has_boardwalk(self) -> Bool { @rows.any(row => row.has(:boardwalk)) }
+
+// A walk to the goal has to step onto a square at each smaller distance from it. That costs at
+// least 1, unless there's a boardwalk at that distance.
+fn least_costs_to(goal: Square, rows: [List<Ground>]) -> List<Int> {
+  var is_free = List.filled(rows.size + rows[0].size, false)
+  for row, grounds in rows {
+    for column, ground in grounds {
+      if ground is :boardwalk { is_free[Square { row, column }.steps_to(goal)] = true }
+    }
+  }
+
+  var costs: List<Int> = [0]
+  for steps in 0..is_free.size {
+    costs.push(costs[steps] + if is_free[steps] { 0 } else { 1 })
+  }
+
+  costs
+}
+
 // Lines and columns count from 1, as in an editor.
 pub type Mistake =
   | unknown_symbol(line: Int, column: Int)
@@ -74,7 +101,7 @@ pub type Mistake =
 pub fn Mistake.message(self) -> Text {
   match self {
     :unknown_symbol(line, column) =>
-      "line {line}, column {column}: expected S, G, #, ., ~ or 1 to 9"
+      "line {line}, column {column}: expected S, G, #, ., ~ or 0 to 9"
     :uneven_row(line, width, expected) => "line {line}: this row has {width.with_noun("square", "squares")}, but the first has {expected}"
     :second_start(line) => "line {line}: there's already a start (S)"
     :second_goal(line) => "line {line}: there's already a goal (G)"
@@ -86,6 +113,7 @@ pub fn Mistake.message(self) -> Text {
 fn ground_of(symbol: u8) -> Ground? {
   match symbol {
     '.' | '1' | 'S' | 'G' => :path
+    '0' => :boardwalk
     '~' => :mud(5)
     '2'..='9' => :mud(symbol - '0')
     '#' => :corn
@@ -99,6 +127,7 @@ const byte_order_mark: [u8] = [0xEF, 0xBB, 0xBF]
 spec fn stands_for(symbol: u8, ground: Ground) -> Bool {
   match ground {
     :path => symbol is '.' | '1' | 'S' | 'G'
+    :boardwalk => symbol == '0'
     :mud(cost) => Int(symbol) == Int('0') + cost or (symbol == '~' and cost == 5)
     :corn => symbol == '#'
   }
@@ -171,5 +200,8 @@ pub fn parse(text: [u8]) -> Maze {
     rows.push(row)
   }
 
-  Maze { rows, start: start else fail Mistake.no_start, goal: goal else fail Mistake.no_goal }
+  from = start else fail Mistake.no_start
+  to = goal else fail Mistake.no_goal
+  least_costs = least_costs_to(to, rows)
+  Maze { rows, start: from, goal: to, least_costs }
 }

@@ -7,6 +7,17 @@ test "each symbol is read as its ground" {
   expect maze.rows[0].map(ground => ground.cost()) == [1, 1, 1, 5]
 }
 
+test "a 0 is a boardwalk, which costs nothing" {
+  expect parse("S0G").rows[0].map(ground => (ground, ground.cost()))[1] == (:boardwalk, 0)
+  expect parse("S.\nG0").has_boardwalk() and not parse("S1~#G").has_boardwalk()
+}
+
+test "a step nearer the goal may be free if there's a boardwalk at that distance" {
+  expect parse("S9#.G").least_costs[..5] == [0, 1, 2, 3, 4]
+  expect parse("S0.0G").least_costs[..5] == [0, 1, 1, 2, 2]
+  expect parse("S..0G\n....0").least_costs[..6] == [0, 1, 1, 2, 3, 4]
+}
+
 test "there's no ground outside the maze" {
   (row, column) = each((-1, 0), (0, -1), (1, 0), (0, 2))
   expect parse("SG").ground(Square { row, column }) is none
@@ -18,7 +29,7 @@ test "blank lines, trailing spaces and a Windows editor's marks are ignored" {
 
 test "a mistake is reported with its line in the file" {
   expect parse("\nS.\n.x") fails :unknown_symbol(3, 2)
-  expect parse("S0G") fails :unknown_symbol(1, 2)
+  expect parse("SOG") fails :unknown_symbol(1, 2)
   expect parse("S G") fails :unknown_symbol(1, 2)
   expect parse("S..\nG") fails :uneven_row(2, 1, 3)
   expect parse("SG\nS.") fails :second_start(2)

@@ -35,7 +35,7 @@ pub fn run(lesson: Lesson, method: Method) -> Run {
   first = Way {
     place: Place { square: start, bites: 0 },
     distance: 0,
-    left: left(method, start, goal),
+    left: left(lesson, method, start, goal),
   }
 
   var waiting: List<Way> = [first], known: List<Way> = [first], lists = List<List<Way>>()
@@ -57,7 +57,7 @@ pub fn run(lesson: Lesson, method: Method) -> Run {
       way = Way {
         place,
         distance,
-        left: left(method, square, goal),
+        left: left(lesson, method, square, goal),
         from: taken.place,
         found_at: lists.size,
         ticket: known.size,
@@ -86,12 +86,19 @@ pub fn run(lesson: Lesson, method: Method) -> Run {
   Run { lists, tries, leftover: [], arrival: none }
 }
 
-fn left(method: Method, from: Square, goal: Square) -> Int {
-  if method is :a_star {
-    (from.row - goal.row).abs() + (from.column - goal.column).abs()
-  } else {
-    0
+fn left(lesson: Lesson, method: Method, from: Square, goal: Square) -> Int {
+  if method is not :a_star { return 0 }
+
+  steps = (from.row - goal.row).abs() + (from.column - goal.column).abs()
+  var free = Set<Int>()
+  for row, line in lesson.text.lines() {
+    for column, symbol in line.bytes {
+      away = (row - goal.row).abs() + (column - goal.column).abs()
+      if symbol == '0' and away < steps { free.add(away) }
+    }
   }
+
+  steps - free.size
 }
 
 pub fn first_disagreement(runs: [Run]) -> Int? {

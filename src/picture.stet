@@ -28,7 +28,7 @@ pub fn draw<E>(
     <title>Searches race through corn</title>
     <desc>{wording.summary(race)}</desc>
     {art.styles}<defs>
-    {art.sprites(layout.cell)}{maps.maze_sprites(race.maze, layout.cell)}</defs>
+    {art.sprites(layout.cell, race.maze.has_boardwalk())}{maps.maze_sprites(race.maze, layout.cell)}</defs>
     <rect width="{width}" height="{height}" fill="#f3eedf"/>
     <text x="{margin}" y="34" class="title">Searches race through corn</text>
     <text x="356" y="34" class="note">Each cow is allowed {wording.bites(race.bites_allowed)}.</text>
@@ -93,8 +93,8 @@ fn draw_lane<E>(lane: Lane, race: Race, layout: Layout, timeline: Timeline, put:
     )
   }
 
-  // The route and the pause's ring go under the mud's costs, the start and the waiting squares, so
-  // that they can't hide what those say.
+  // The route and the pause's ring go under the ground's costs, the start and the waiting squares,
+  // so that they can't hide what those say.
   finish = lane.turns.size + 1
   if lane.route is some(found) {
     put(timeline.onward(finish, () => maps.route(found, race.maze, layout)))

@@ -16,7 +16,11 @@ pub spec fn is_walk(maze: Maze, steps: [Square]) -> Bool {
 }
 
 pub spec fn price(maze: Maze, square: Square) -> Int {
-  if maze.ground(square) is some(:mud(cost)) { cost } else { 1 }
+  match maze.ground(square) {
+    some(:boardwalk) => 0
+    some(:mud(cost)) => cost
+    else => 1
+  }
 }
 
 pub spec fn is_corn(maze: Maze, square: Square) -> Bool { maze.ground(square) is some(:corn) }

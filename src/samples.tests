@@ -5,12 +5,14 @@ import ./maze { Maze, Square }
 pub type Side = Int where 1 <= it <= 7
 pub type FewBites = Int where 0 <= it <= 3
 
-// Corn is common enough that many of these mazes need a bite, and some can't be solved.
+// Corn is common enough that many of these mazes need a bite, and some can't be solved. Half
+// have no boardwalk, and the rest have a few or many.
 fn random_text(seed: u32, width: Side, height: Side) -> Text {
   var rng = random.new(seed)
   columns = width + 1  // This leaves room for both the start and the goal.
+  choices = ".....#####~29" + "0".repeat([0, 0, 1, 9][rng.below(4)])
   var symbols = List<u8>()
-  for _ in 0..columns * height - 2 { symbols.push(".....#####~29".bytes[rng.below(13)]) }
+  for _ in 0..columns * height - 2 { symbols.push(choices.bytes[rng.below(choices.size)]) }
   symbols.extend("SG")
   rng.shuffle(edit symbols)
   symbols.chunks(columns).map(row => row.utf8_lossy()).join("\n")
@@ -30,7 +32,7 @@ pub fn Lesson.symbol(self, square: Square) -> u8? {
 }
 
 pub table cost_of(symbol: u8) -> Int {
-  '2'..='9' => Int(symbol - '0')
+  '0'..='9' => Int(symbol - '0')
   '~'       => 5
   else      => 1
 }
@@ -63,6 +65,10 @@ pub fn hard_lessons() -> List<Lesson> {
     Lesson { text: "S{"9".repeat(13)}G\n{"9".repeat(15)}", bites: 0 },  // Ranks pass 100.
     Lesson { text: "S{".~#".repeat(10)}.\n{"2..".repeat(10)}#G", bites: 3 },  // Tiny squares.
     Lesson { text: "S.\n{".#\n~.\n".repeat(10)}#G", bites: 1 },  // Taller than the waiting list.
+    Lesson { text: "S00G", bites: 0 },  // Nothing but boardwalk.
+    Lesson { text: "S0#0G", bites: 1 },  // A boardwalk in each layer.
+    Lesson { text: "S..G\n0##0\n0000", bites: 1 },  // Counting the steps left would miss it.
+    Lesson { text: "000#0\n0S0#G\n000#0", bites: 2 },  // Loops that cost nothing.
   ] + examples().map(example => example.lesson)
 }
 

@@ -148,7 +148,7 @@ pub spec fn beats(entry: Entry, known: [Entry]) -> Bool {
 }
 
 fn estimate_from(square: Square, maze: Maze, method: Method) -> Int {
-  if method.looks_ahead { square.steps_to(maze.goal) } else { 0 }
+  if method.looks_ahead { maze.least_costs[square.steps_to(maze.goal)] } else { 0 }
 }
 
 // The way to `square` through `from`, which has this position among those taken. Returns none for a

@@ -16,6 +16,18 @@ test "breadth-first wades through mud that the others walk around" {
   expect solve("S9G\n...", each(:dijkstra, :a_star), 0) == "A2 B2 C2 C1, cost 4, bites 0"
 }
 
+test "Dijkstra and A* go the long way round by a boardwalk, and breadth-first doesn't" {
+  text = "S..G\n0##0\n0000"
+  expect solve(text, :breadth_first, 0) == "B1 C1 D1, cost 3, bites 0"
+  expect solve(text, each(:dijkstra, :a_star), each(0, 2))
+    == "A2 A3 B3 C3 D3 D2 D1, cost 1, bites 0"
+}
+
+test "A* still looks ahead on a maze with a boardwalk" {
+  field = maze.parse("....S.0.G")
+  expect (finish(field, :a_star, 0).taken.size, finish(field, :dijkstra, 0).taken.size) == (5, 8)
+}
+
 test "a route needs a bite for each wall" {
   method = each(Method.all)
   expect solve("S#.#G", method, each(0, 1)) == "unreachable"
@@ -72,6 +84,12 @@ test "a square stays in a higher layer when as short a way with fewer bites is f
   expect ways_to("B6", search.waiting) == [(2, 4), (1, 4), (0, 4)]
 }
 
+table toll(ground: maze.Ground) -> Int {
+  :boardwalk => 0
+  :mud(cost) => cost
+  else       => 1
+}
+
 // A slow model: it relaxes every step in every layer until nothing changes.
 fn least_distance(field: Maze, bites_allowed: Int, counts_steps: Bool) -> Int? {
   var least = Map.of_pairs([((field.start.row, field.start.column, 0), 0)])
@@ -81,7 +99,7 @@ fn least_distance(field: Maze, bites_allowed: Int, counts_steps: Bool) -> Int? {
       for (down, right) in [(0, 1), (0, -1), (1, 0), (-1, 0)] {
         ground = field.ground(Square { row: row + down, column: column + right }) else continue
         key = (row + down, column + right, bites + if ground == :corn { 1 } else { 0 })
-        further = distance + if ground is :mud(cost) and not counts_steps { cost } else { 1 }
+        further = distance + if counts_steps { 1 } else { toll(ground) }
         if key.2 <= bites_allowed { least[key] = min(further, least.get(key) else further) }
       }
     }
@@ -132,7 +150,7 @@ test "a route can be walked" (
   for square in route.steps {
     expect (square.row - here.row).abs() + (square.column - here.column).abs() == 1
     ground = field.ground(square) else panic("the route left the maze")
-    cost += if ground is :mud(depth) { depth } else { 1 }
+    cost += toll(ground)
     if ground == :corn { eaten += 1 }
     here = square
   }

@@ -73,13 +73,15 @@ test "a still or a stretch shows what the whole animation does" (seed: u32) {
 }
 
 test "every stretch of a short race is right" {
-  // These pause, replace a waiting square, leave some waiting, and run out of squares.
+  // These pause, replace a waiting square, leave some waiting, run out of squares, and cross a
+  // boardwalk.
   whole = Whole(
     each(
       Lesson { text: ".S\nG#", bites: 1 },
       Lesson { text: "G#3S\n#~..", bites: 0 },
       Lesson { text: "S2#G\n....", bites: 0 },
       Lesson { text: "S#G", bites: 0 },
+      Lesson { text: "S#G\n000", bites: 1 },
     )
   )
 
