@@ -94,21 +94,30 @@ const explained_lines: Html = """
   <g transform="translate({layout.margin} 78)"><path d="M3 10h14" class="route" stroke-width="5"/><text x="27" y="15">route to the goal</text><path d="M189 15q19-16 38 0" class="hop"/><text x="236" y="15">a bite: the route goes on from the same square in the next layer</text></g>
   """
 
-// The key under the title. Its sprites are scaled back from a square's size to 20 pixels.
-pub fn legend(cell: Int) -> Html {
+// The key under the title.
+pub fn legend(cell: Int, has_boardwalk: Bool) -> Html {
   origin = Point { x: 0, y: 0 }
   mud: Html = "{ground(:mud(5), origin)}{cost(:mud(5), origin)}"
   var items: List<(Html, Str)> = [(mud, "mud: costs its number")]
   for (it, words) in explained { items.push((sprite(it, origin), words)) }
 
-  scale = (20.0 / F64(cell)).to_fixed(4)
   var parts = List<Html>(), x = layout.margin
   for (icon, words) in items {
-    parts.push(
-      "<g transform='translate({x} 51) scale({scale})'>{icon}</g><text x='{x + 27}' y='66'>{words}</text>"
-    )
+    parts.push(legend_entry(icon, words, Point { x, y: 51 }, cell))
     x += 52 + words.size * 13 / 2
   }
 
+  // The first row is full, so this goes at the end of the second.
+  if has_boardwalk {
+    planks: Html = "{ground(:boardwalk, origin)}{cost(:boardwalk, origin)}"
+    parts.push(legend_entry(planks, "boardwalk: costs nothing", Point { x: 704, y: 78 }, cell))
+  }
+
   "<g color='#6b6455' class='note'>{parts}{explained_lines}</g>"
+}
+
+// The icon is scaled back from a square's size to 20 pixels.
+fn legend_entry(icon: Html, words: Str, at: Point, cell: Int) -> Html {
+  scale = (20.0 / F64(cell)).to_fixed(4)
+  "<g transform='translate({at.x} {at.y}) scale({scale})'>{icon}</g><text x='{at.x + 27}' y='{at.y + 15}'>{words}</text>"
 }

@@ -445,7 +445,7 @@ test "counting steps misses a long way round that's nearly free" with scenarios 
   })
 }
 
-test "the saved picture has planks labeled 0" with scenarios {
+test "the saved picture has planks labeled 0, and explains them" with scenarios {
   with_tool(() => {
     ran = run_command("--out race.svg", input: "S00G\n")
     expect (ran.exit_code, ran.stdout) == (0, "")
@@ -459,6 +459,7 @@ test "the saved picture has planks labeled 0" with scenarios {
     }
 
     expect svg.texts(svg.in_part(saved, "cost0"), "mud") == ["0"]
+    expect svg.texts(saved, "text").has("boardwalk: costs nothing")
   })
 }
 

@@ -32,7 +32,7 @@ pub fn draw<E>(
     <rect width="{width}" height="{height}" fill="#f3eedf"/>
     <text x="{margin}" y="34" class="title">Searches race through corn</text>
     <text x="356" y="34" class="note">Each cow is allowed {wording.bites(race.bites_allowed)}.</text>
-    {art.legend(layout.cell)}
+    {art.legend(layout.cell, race.maze.has_boardwalk())}
 
     """)
 
@@ -82,7 +82,7 @@ fn draw_clock<E>(race: Race, layout: Layout, timeline: Timeline, put: fn(Html) f
 fn draw_lane<E>(lane: Lane, race: Race, layout: Layout, timeline: Timeline, put: fn(Html) fails E) {
   put("""
     <rect width="{layout.lane_width()}" height="{layout.lane_height()}" rx="10" fill="#fff"/>
-    <text x="{margin}" y="26"><tspan class="name">{lane.method.title}</tspan><tspan dx="10" class="note">{wording.rule(lane.method)}</tspan></text>
+    <text x="{margin}" y="26"><tspan class="name">{lane.method.title}</tspan><tspan dx="10" class="note">{wording.rule(lane.method, race.maze.has_boardwalk())}</tspan></text>
     {maps.in_each_layer(:field, layout)}
     """)
 

@@ -47,8 +47,14 @@ test "each lane states its own rule" {
   ]
 }
 
-test "the key puts the right words after each sprite and line" {
-  header = in_part(drawn(Lesson { text: "SG", bites: 0 }), "")
+test "A*'s rule allows for a boardwalk if there is one" {
+  expect texts(in_part(drawn(Lesson { text: "S0G", bites: 0 }), "a_star"), "text")[0]
+    == "A*|takes the lowest cost so far + steps left that no boardwalk could make free"
+}
+
+// Each entry of the key, as its icons and then its words.
+fn key_of(text: Str) -> List<Text> {
+  header = in_part(drawn(Lesson { text, bites: 0 }), "")
   var key = List<Text>(), icons = ""
   for shape in header {
     if shape.kind.starts_with("#") or shape.kind is "route" | "hop" { icons += "{shape.kind} " }
@@ -58,7 +64,11 @@ test "the key puts the right words after each sprite and line" {
     }
   }
 
-  expect key == [
+  key
+}
+
+test "the key puts the right words after each sprite and line" {
+  expect key_of("SG") == [
     "#mud5 #cost5 mud: costs its number",
     "#corn corn: costs 1 and a bite",
     "#eaten eaten corn",
@@ -72,17 +82,25 @@ test "the key puts the right words after each sprite and line" {
   ]
 }
 
+test "the key explains a boardwalk if there is one, even out of reach" {
+  var expected = key_of("SG")
+  expected.insert(8, "#boardwalk #cost0 boardwalk: costs nothing")
+  expect key_of(each("S0G", "SG#0")) == expected
+}
+
 test "the key fits above the lanes in the narrowest picture, and the pause's banner covers it" {
-  all = drawn(Lesson { text: "G.S..", bites: 0 })
+  (text, entry_count) = each(("G.S..", 10), ("G.S.0", 11))
+  all = drawn(Lesson { text, bites: 0 })
   header = in_part(all, "")
   cover = viewer.area_of(header.last_where(shape => shape.kind == "rect") else panic("it pauses"))
   expect cover.y + cover.height <= in_part(all, "breadth_first")[0].y
 
   // A letter is under 7 pixels wide on average, and reaches 4 below its baseline.
   words = svg.of_kind(header, "text")
-  expect words.size == 10
+  expect words.size == entry_count
   for it in words {
     expect cover.has(it.x, it.y - 14) and cover.has(it.x + 7 * it.text.size, it.y + 4)
+    expect words.count(other => other.y == it.y and it.x <= other.x < it.x + 7 * it.text.size) == 1
   }
 }
 

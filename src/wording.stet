@@ -18,10 +18,11 @@ pub fn rank(entry: Entry, method: Method) -> Text {
   }
 }
 
-pub table rule(method: Method) -> Str {
-  :breadth_first => "takes the square that has waited longest, and ignores mud"
-  :dijkstra      => "takes the square with the lowest cost so far"
-  :a_star        => "takes the lowest cost so far + steps left, if nothing were in the way"
+pub table rule(method: Method, has_boardwalk: Bool) -> Str {
+  :breadth_first | _     => "takes the square that has waited longest, and ignores mud"
+  :dijkstra      | _     => "takes the square with the lowest cost so far"
+  :a_star        | false => "takes the lowest cost so far + steps left, if nothing were in the way"
+  :a_star        | true  => "takes the lowest cost so far + steps left that no boardwalk could make free"
 }
 
 // Says why a search takes its square at the first disagreement. It's compared with another search's

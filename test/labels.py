@@ -14,6 +14,7 @@ RACES = [
     ("...#....#...\n.#.#.##.#.#G\nS~~~~#..#.#.\n.#~~~#.~~.#.\n.#.#.#.~~##.\n...#...#....\n", 2),
     ("S" + ".~#" * 10 + ".\n" + "2.." * 10 + "#G\n", 3),  # Tiny squares.
     ("S#~#~#~#~#~#G\n9999999999999\n", 6),  # Arcs cross the titles, and reach a second row of maps.
+    ("S0#0#0#0G\n000###000\n", 3),  # A boardwalk's 0 is in the class of mud's costs.
 ]
 
 # At these pauses, breadth-first's cow has the S above her and a waiting square to her right. The
@@ -89,6 +90,7 @@ dom = subprocess.run(
 results = json.loads(html.unescape(re.search(r'<pre id="result">(.*?)</pre>', dom).group(1)))
 
 assert all(label["inked"] > 0 for label in results[0].values()), f"no label was found: {results}"
+assert results[3]["mud"]["inked"] > 0, results[3]
 for pause in results[len(RACES):]:
     assert pause["start"]["inked"] > 0 and pause["rank"]["inked"] > 0, pause
 assert all(label["spoiled"] == 0 for race in results for label in race.values()), results
