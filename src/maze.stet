@@ -49,9 +49,34 @@ pub type Maze {
 }
   claim every row in @rows { row.size == @rows[0].size }
   claim is_path(@rows, @start) and is_path(@rows, @goal)
+  claim are_least_costs(@least_costs, @goal, @rows)
 
 spec fn is_path(rows: [List<Ground>], square: Square) -> Bool {
   rows.get(square.row) is some(row) and row.get(square.column) == :path
+}
+
+pub spec fn steps_between(a: Square, b: Square) -> Int {
+  (a.row - b.row).abs() + (a.column - b.column).abs()
+}
+
+spec fn row_has_boardwalk_at(steps: Int, goal: Square, row: Int, grounds: [Ground]) -> Bool {
+  any column, ground in grounds {
+    ground is :boardwalk and (row - goal.row).abs() + (column - goal.column).abs() == steps
+  }
+}
+
+spec fn has_boardwalk_at(steps: Int, goal: Square, rows: [List<Ground>]) -> Bool {
+  any row, grounds in rows { row_has_boardwalk_at(steps, goal, row, grounds) }
+}
+
+// Each step further from the goal adds 1, unless the distance that it leaves has a boardwalk.
+spec fn are_least_costs(costs: [Int], goal: Square, rows: [List<Ground>]) -> Bool {
+  rows.size > 0
+    and costs.size > rows.size + rows[0].size
+    and (every steps, cost in costs { 0 <= cost <= steps })
+    and (every steps in 0..costs.size - 1 {
+      costs[steps + 1] == costs[steps] + if has_boardwalk_at(steps, goal, rows) { 0 } else { 1 }
+    })
 }
 
 pub fn Maze.height(self) -> Int { @rows.size }
@@ -74,19 +99,45 @@ pub fn Maze.has_boardwalk(self) -> Bool { @rows.any(row => row.has(:boardwalk)) 
 // A walk to the goal has to step onto a square at each smaller distance from it. That costs at
 // least 1, unless there's a boardwalk at that distance.
 fn least_costs_to(goal: Square, rows: [List<Ground>]) -> List<Int> {
+  proved require is_path(rows, goal) and every row in rows { row.size == rows[0].size }
+
+  claim are_least_costs(result, goal, rows)
+
   var is_free = List.filled(rows.size + rows[0].size, false)
   for row, grounds in rows {
+    invariant every steps, free in is_free { free == has_boardwalk_at(steps, goal, rows[..row]) }
+
     for column, ground in grounds {
+      invariant every steps, free in is_free {
+        free
+          == (has_boardwalk_at(steps, goal, rows[..row])
+            or row_has_boardwalk_at(steps, goal, row, grounds[..column]))
+      }
+
       if ground is :boardwalk { is_free[Square { row, column }.steps_to(goal)] = true }
     }
   }
 
   var costs: List<Int> = [0]
   for steps in 0..is_free.size {
+    invariant costs.size == steps + 1
+    invariant every i in 0..steps {
+      costs[i + 1] == costs[i] + if is_free[i] { 0 } else { 1 }
+    }
+
     costs.push(costs[steps] + if is_free[steps] { 0 } else { 1 })
   }
 
   costs
+}
+
+pub proof fn every_step_counts_without_a_boardwalk(maze: Maze, steps: Int) {
+  require not maze.has_boardwalk(), 0 <= steps < maze.least_costs.size
+  decreases steps
+
+  claim maze.least_costs[steps] == steps
+
+  if steps > 0 { every_step_counts_without_a_boardwalk(maze, steps - 1) }
 }
 
 // Lines and columns count from 1, as in an editor.

@@ -8,7 +8,7 @@ part proofs/loops
 part proofs/layers
 part proofs/reasons
 
-import ./maze { Maze, Square }
+import ./maze { Maze, Square, steps_between }
 import ./rules {
   bites_of, cost_of, end_of, has_no_loop, is_corn, is_route, is_walk, price, touches,
 }
@@ -58,7 +58,7 @@ pub type Search {
   claim every entry in @taken { entry.place.bites <= @bites_allowed }
   claim is_in_order(@method, @waiting)
   claim every entry in @waiting {
-    entry.estimate == steps_left(@maze, @method, entry.place.square)
+    entry.estimate == least_left(@maze, @method, entry.place.square)
   }
   claim has_match(@shortest, @maze.start, 0, 0)
   claim is_listed(@shortest, @waiting, @taken)
@@ -72,7 +72,7 @@ pub type Search {
   claim are_recorded(@shortest, @waiting) and are_recorded(@shortest, @taken)
   claim has_no_repeats(@waiting) and has_no_repeats(@taken)
   claim every entry in @taken {
-    entry.estimate == steps_left(@maze, @method, entry.place.square)
+    entry.estimate == least_left(@maze, @method, entry.place.square)
   }
   claim every entry in @taken {
     every other in @waiting {
@@ -219,7 +219,7 @@ pub fn Search.tick(edit self) -> List<Entry> {
     invariant every other in @waiting { (old @waiting)[1..].has(other) or joined.has(other) }
     invariant is_in_order(@method, @waiting)
     invariant every other in @waiting {
-      other.estimate == steps_left(@maze, @method, other.place.square)
+      other.estimate == least_left(@maze, @method, other.place.square)
     }
 
     invariant is_listed(@shortest, @waiting, @taken)

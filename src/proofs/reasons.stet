@@ -5,7 +5,7 @@ part of search
 spec fn is_offered(search: Search, entry: Entry) -> Bool {
   is_step(search.maze, search.method, search.waiting[0], entry)
     and entry.place.bites <= search.bites_allowed
-    and entry.estimate == steps_left(search.maze, search.method, entry.place.square)
+    and entry.estimate == least_left(search.maze, search.method, entry.place.square)
     and entry.came_from == search.taken.size
 }
 

@@ -4,9 +4,9 @@
 // bites than the walk, so the same argument shows that no bite is wasted.
 part of search
 
-spec fn steps_left(maze: Maze, method: Method, square: Square) -> Int {
+spec fn least_left(maze: Maze, method: Method, square: Square) -> Int {
   if method is not :a_star { return 0 }
-  (square.row - maze.goal.row).abs() + (square.column - maze.goal.column).abs()
+  maze.least_costs.get(steps_between(square, maze.goal)) else 0
 }
 
 spec fn rank_of(entry: Entry) -> Int { entry.distance + entry.estimate }
@@ -92,7 +92,7 @@ proof fn short_walks_were_taken(search: Search, bound: Int, bite_bound: Int, ste
   require is_walk(search.maze, steps), bites_of(search.maze, steps) <= search.bites_allowed
   require is_below(
     length_of(search.maze, search.method, steps)
-      + steps_left(search.maze, search.method, end_of(search.maze, steps)),
+      + least_left(search.maze, search.method, end_of(search.maze, steps)),
     bites_of(search.maze, steps),
     bound,
     bite_bound,
@@ -109,8 +109,9 @@ proof fn short_walks_were_taken(search: Search, bound: Int, bite_bound: Int, ste
   if steps.last() is some(last) {
     before = steps[..steps.size - 1]
 
-    // This is why A* is right: a step costs at least 1, and lowers the estimate by at most 1.
-    prove steps_left(maze, method, end_of(maze, before)) <= steps_left(maze, method, last) + 1
+    // This is why A* is right: no step lowers the estimate by more than it costs.
+    prove least_left(maze, method, end_of(maze, before))
+      <= least_left(maze, method, last) + weight(maze, method, last)
     short_walks_were_taken(search, bound, bite_bound, before)
     if search.taken.first_where(
       entry => entry.place.square == end_of(maze, before)
