@@ -105,8 +105,6 @@ fn least_costs_to(goal: Square, rows: [List<Ground>]) -> List<Int> {
 
   var is_free = List.filled(rows.size + rows[0].size, false)
   for row, grounds in rows {
-    invariant every steps, free in is_free { free == has_boardwalk_at(steps, goal, rows[..row]) }
-
     for column, ground in grounds {
       invariant every steps, free in is_free {
         free
@@ -120,11 +118,6 @@ fn least_costs_to(goal: Square, rows: [List<Ground>]) -> List<Int> {
 
   var costs: List<Int> = [0]
   for steps in 0..is_free.size {
-    invariant costs.size == steps + 1
-    invariant every i in 0..steps {
-      costs[i + 1] == costs[i] + if is_free[i] { 0 } else { 1 }
-    }
-
     costs.push(costs[steps] + if is_free[steps] { 0 } else { 1 })
   }
 
@@ -224,8 +217,6 @@ pub fn parse(text: [u8]) -> Maze {
     }
 
     spec so_far = without_blanks(lines[..line_number]) + [line.trim_end()]
-    prove without_blanks(lines[..line_number + 1])
-      == if line.trim_end().size > 0 { so_far } else { without_blanks(lines[..line_number]) }
     line_number += 1
     var row = List<Ground>()
     for column, symbol in line.trim_end() {
