@@ -1,15 +1,12 @@
 #!/usr/bin/env python3
-"""Races through a maze far larger than a lesson needs, and checks the results against a textbook
-search of every pair of square and bites."""
+"""Races through mazes far larger than a lesson needs, with and without boardwalks, and checks the
+results against a textbook search of every pair of square and bites."""
 import heapq, os, random, re, subprocess
 
 SIDE, BITES = 100, 3
-random.seed(1)
-rows = [[random.choice("......###~~9") for _ in range(SIDE)] for _ in range(SIDE)]
-rows[0][0], rows[-1][-1] = "S", "G"
 
 
-def least(prices):
+def least(rows, prices):
     """The least distance to the goal, and the fewest bites that it can be had with."""
     waiting, seen = [(0, 0, 0, 0)], set()
     while True:
@@ -26,15 +23,25 @@ def least(prices):
                 heapq.heappush(waiting, step)
 
 
-summary = subprocess.run(
-    [os.environ["PROGRAM"], "--bites", str(BITES)],
-    input="\n".join(map("".join, rows)), text=True, check=True, timeout=60,
-    stdout=subprocess.DEVNULL, stderr=subprocess.PIPE,
-).stderr
-breadth_first, dijkstra, a_star = (
-    [int(number) for number in found]
-    for found in re.findall(r"cost (\d+), (\d+) steps, (\d+) bites?", summary)
-)
-assert breadth_first[1] == least({})[0], summary
-assert (dijkstra[0], dijkstra[2]) == (a_star[0], a_star[2]) == least({"~": 5, "9": 9}), summary
-assert max(breadth_first[2], dijkstra[2], a_star[2]) <= BITES, summary
+def check(symbols):
+    random.seed(1)
+    rows = [[random.choice(symbols) for _ in range(SIDE)] for _ in range(SIDE)]
+    rows[0][0], rows[-1][-1] = "S", "G"
+    summary = subprocess.run(
+        [os.environ["PROGRAM"], "--bites", str(BITES)],
+        input="\n".join(map("".join, rows)), text=True, check=True, timeout=60,
+        stdout=subprocess.DEVNULL, stderr=subprocess.PIPE,
+    ).stderr
+    breadth_first, dijkstra, a_star = (
+        [int(number) for number in found]
+        for found in re.findall(r"cost (\d+), (\d+) steps, (\d+) bites?", summary)
+    )
+    assert breadth_first[1] == least(rows, {})[0], summary
+    cheapest = least(rows, {"~": 5, "9": 9, "0": 0})
+    assert (dijkstra[0], dijkstra[2]) == (a_star[0], a_star[2]) == cheapest, summary
+    assert max(breadth_first[2], dijkstra[2], a_star[2]) <= BITES, summary
+
+
+check("......###~~9")
+check("......###~~9" * 20 + "0")
+check("...###~9000000")
