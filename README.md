@@ -86,9 +86,22 @@ never off the edge, so it needs no border.
 |-|-|-|
 | `S`, `G` | the start and the goal, one of each | 1 |
 | `.` or `1` | path | 1 |
+| `0` | boardwalk | 0 |
 | `~` | mud | 5 |
 | `2` to `9` | mud | that number |
 | `#` | corn | 1, and a bite |
+
+A boardwalk is still a step and a tick, and breadth-first ignores it as she ignores mud. So here she
+goes straight, at a cost of 3, while the others go the long way round for 1:
+
+    S..G
+    0##0
+    0000
+
+A* mustn't overestimate what's left, so she counts only the steps that no boardwalk could make free.
+From a square that's 5 steps from the goal, a cow has to step onto squares that are 4, 3, 2, 1 and 0
+steps from it. A* counts 1 for each of those distances at which the maze has no boardwalk. The more
+distances have one, the more she searches like Dijkstra.
 
 Mazes of up to about 20 by 12 squares read best. There's no limit, but the SVG grows by some 4 KB a
 tick: 30 by 30 squares with 3 bites made 11 MB, which took Chromium about 15 seconds to open. Far
@@ -104,13 +117,15 @@ Proved of the searches, for every maze and number of bites:
 - A square joins a layer's list only by a shorter way than each one to it, with as few bites or
   fewer, that's waiting or has been taken.
 - A route leads from the start to the goal through neighboring squares, visits none twice, uses no
-  more bites than allowed, and has the cost and the bites that are recorded for it.
+  more bites than allowed, and has the cost and the bites that are recorded for it. Its cost is the
+  sum of its squares' costs, with each boardwalk counted as 0.
 - No allowed route is cheaper than Dijkstra's or A*'s, so their costs are equal. None has fewer
   steps than breadth-first's.
 - Of the cheapest allowed routes, none uses fewer bites than Dijkstra's or A*'s, so their bites are
   equal too.
 - When Dijkstra takes a square in a layer, every walk to it with fewer bites costs more.
 - A search ends without a route exactly when there's no allowed route.
+- A*'s estimate is the one that's described above. With no boardwalk, it's all the steps left.
 
 Proved of each tick as it's explained for the answer key, before that's put into words:
 - Unless the goal was taken, each neighbor in the maze is explained, except the square that the cow
@@ -146,11 +161,13 @@ text or the answer key's. These are only tested:
     (src/frames.tests).
   - Each frame of a still or a stretch has the same shapes as the whole animation's, in the same
     order (src/timeline.tests).
-  - One race is played in Chromium. At the end of three more, its pixels show that no route or arc
+  - One race is played in Chromium. At the end of four more, its pixels show that no route or arc
     touches a label, and at three pauses that the ring doesn't (test/labels.py). Colors, the
     sprites' art, other browsers and slide programs aren't checked.
 - **The answer key's words and order, its `takes` lines, and that it tells the picture's race,**
   against the same plain search (src/answer_key.tests).
+- **That a maze with no boardwalk gives the same output as before there were any,** byte for byte,
+  in eight runs on three mazes (test/unchanged.py).
 - **That a still or ten ticks of the key take no longer than the animation,** on one maze of 200 by
   200 squares with 3 bites (test/large_parts.py).
 - **The order of ties, the reasons at the pause, and the lists that are recorded at each tick,**
