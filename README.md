@@ -112,13 +112,13 @@ beyond that, the searches slow down too: 120 by 120 squares with 99 bites took a
 Proved of the searches, for every maze and number of bites:
 - Every search ends, and can't panic, though a huge maze can still use up the memory. It takes no
   square twice in one layer, so it has at most one tick for each square of each allowed layer.
-- At each tick a search takes exactly one square, with the lowest rank on its waiting list. Every
-  other square goes on waiting. It takes nothing after the goal.
-- A square joins a layer's list only by a shorter way than each one to it, with as few bites or
-  fewer, that's waiting or has been taken.
-- A route leads from the start to the goal through neighboring squares, visits none twice, uses no
-  more bites than allowed, and has the cost and the bites that are recorded for it. Its cost is the
-  sum of its squares' costs, with each boardwalk counted as 0.
+- At each tick a search takes exactly one square, with the lowest rank on its waiting list. The
+  rest go on waiting. It takes nothing after the goal.
+- A square joins a layer's list only if the new way to it is shorter than every known way with as
+  few bites or fewer. A way is known if it's waiting or has been taken.
+- A route leads from the start to the goal through neighboring squares, visits none twice, and uses
+  no more bites than allowed. Its bites are the corn squares on it. Its cost is the sum for the
+  squares that it steps onto, so the start isn't counted, and each boardwalk counts as 0.
 - No allowed route is cheaper than Dijkstra's or A*'s, so their costs are equal. None has fewer
   steps than breadth-first's.
 - Of the cheapest allowed routes, none uses fewer bites than Dijkstra's or A*'s, so their bites are
@@ -127,30 +127,34 @@ Proved of the searches, for every maze and number of bites:
 - A search ends without a route exactly when there's no allowed route.
 - A*'s estimate is the one that's described above. With no boardwalk, it's all the steps left.
 
-Proved of each tick as it's explained for the answer key, before that's put into words:
-- Unless the goal was taken, each neighbor in the maze is explained, except the square that the cow
-  came from, and no other square is.
-- Each explanation is true. A way that joins or replaces another is shorter than all that were known
-  with as few bites or fewer, and what it replaces was waiting in its layer. Corn is refused only
-  when no bite is left. A way that's no better is compared with a real one that's no longer: the
-  shortest known with as few bites or fewer, and of those the one with the fewest bites.
-- The next list has just the entries of the last, less the square taken and those replaced, plus
-  those that joined or replaced them.
+Proved of what the answer key finds about neighbors, before that's put into words:
+- Unless the cow took the goal, it explains each neighbor of her square but the one that she came
+  from, and no other square.
+- What it finds about a neighbor is true:
+  - A way that joins the list, or replaces another, is shorter than every known way with as few
+    bites or fewer. What it replaces was waiting in the same layer.
+  - Corn is refused only when no bite is left.
+  - A way that's "no better" is at least as long as the one that it's compared with. That one is the
+    shortest known way with as few bites or fewer, and of those the one with the fewest bites.
+- Her next list is the last one, less the square taken and those replaced, plus those that joined or
+  replaced them.
 
 Proved of the maze, the clock and the layout:
 - A maze that's accepted is a rectangle. Each square has the ground that its symbol stands for, and
   the start and the goal are at an `S` and a `G`. Which texts are accepted is only tested.
-- The tick that's picked for the pause is the first at which the searches' choices differ, and
-  there's none only if they never do. On the clock, every other tick has the same length.
-- A stretch's clock starts at 0. When a part's ticks are cut down to a still or a stretch, it keeps
-  exactly those of its ticks that are picked. Nothing changes after the last, or at all in a still.
-- The layout's layers go up to the highest that any search is recorded to have reached, and no
-  further. It gives each square of each layer a spot that overlaps no other square's, inside its
-  lane and clear of the waiting list. This and the clock's proofs leave out numbers that overflow 64
-  bits, where the command would panic.
+- The pause is at the first tick where the searches' choices differ, and there's none only if they
+  never do. All the other ticks last equally long.
+- A stretch's clock starts at 0. At each moment of a still or a stretch, a shape is due to be shown
+  exactly when it's due in the whole race. Nothing is due to change after a stretch's last moment,
+  or at all in a still.
+- The layout has room for each layer up to the highest in the recorded waiting lists, and no more.
+  No two squares of a lane overlap, and each is inside its lane and clear of the waiting list.
 
-The proofs stop at the recorded race and those positions and times. Nothing is proved of the SVG's
-text or the answer key's. These are only tested:
+The proofs of the clock and the layout leave out numbers that overflow 64 bits, where the command
+would panic.
+
+Nothing is proved of how all this is written out, as SVG or as words. Nor is the reason that's
+given for a cow's choice. These are only tested:
 - **The picture and the printed results.** The tests read the SVG back without the code that drew
   it, on generated mazes of up to 8 by 7 squares and 9 bites, and on some harder ones.
   - The drawn maze and its labels are compared with the given text (src/maps.tests).
@@ -172,11 +176,12 @@ text or the answer key's. These are only tested:
   200 squares with 3 bites (test/large_parts.py).
 - **The order of ties, the reasons at the pause, and the lists that are recorded at each tick,**
   against that plain search (src/model.tests).
-- **The options, and refusing to overwrite a maze.** It's proved that a run writes one file at most,
-  and only after its path has passed the check. That the check recognizes a maze
-  (test/overwrite.py) and leaves an unreadable file alone (src/main.tests) is only tested. It can't
-  stop a shell's `> maze`, which empties the file before the command starts. Nor does it know a file
-  that becomes a maze only when a pipe rewrites it.
+- **The options, and refusing to overwrite a maze.** It's proved only that a run writes one file at
+  most, and checks it first. That the check recognizes a maze (test/overwrite.py) and leaves an
+  unreadable file alone (src/main.tests) is tested. The check doesn't protect:
+  - a maze that's saved to that file while the command runs, since it looks once, before the race
+  - a file that becomes a maze only when a pipe rewrites it
+  - a maze that the shell empties before the command starts, as with `> maze`
 
 Checked at run time: the ranges of the options, and the indexes and arithmetic of reading and
 drawing.
