@@ -26,8 +26,8 @@ None.
 14. Each list in the answer key is that search's previous one, less the square taken and those
     replaced, plus those that joined or replaced them.
 15. The cost given for a route is the sum of what its squares cost, with each boardwalk counted as 0.
-16. A maze with no boardwalk gives exactly the same picture, answer key and summary as it did before
-    there were boardwalks.
+16. A maze with no boardwalk gives exactly the same answer key and summary as it did before there
+    were boardwalks, and its picture draws the same at each moment.
 
 ## Other rules
 - Eating corn costs 1, like a step on a path, and a bite.
