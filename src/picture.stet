@@ -8,6 +8,7 @@ import ./maze { Maze }
 import ./moments { Span, Tick }
 import ./panel
 import ./pause
+import ./player
 import ./race { Lane, Race }
 import ./search { Entry, Place }
 import ./timeline { PauseTime, TickTime, Timeline }
@@ -29,20 +30,20 @@ pub fn draw<E>(
     <desc>{wording.summary(race)}</desc>
     {art.styles}<defs>
     {art.sprites(layout.cell, race.maze.has_boardwalk())}{maps.maze_sprites(race.maze, layout.cell)}</defs>
-    <rect width="{width}" height="{height}" fill="#f3eedf"/>
+    {player.opening(timeline)}<rect width="{width}" height="{height}" fill="#f3eedf"/>
     <text x="{margin}" y="34" class="title">Searches race through corn</text>
     <text x="356" y="34" class="note">Each cow is allowed {wording.bites(race.bites_allowed)}.</text>
     {art.legend(layout.cell, race.maze.has_boardwalk())}
 
     """)
 
-  draw_clock(race, layout, timeline, put)
+  player.in_batches(put, add => draw_clock(race, layout, timeline, add))
   for index, lane in race.lanes {
     put("""
       <g id="{lane.method.name}" transform="translate({margin} {layout.lane_top(index)})">
 
       """)
-    draw_lane(lane, race, layout, timeline, put)
+    player.in_batches(put, add => draw_lane(lane, race, layout, timeline, add))
     if timeline.paused_tick is some(tick) {
       put(timeline.during(tick, () => pause.reason(race, lane, tick, layout)))
     }
@@ -57,7 +58,7 @@ pub fn draw<E>(
     put(timeline.during(tick, () => pause.banner(race, layout)))
   }
 
-  put("</svg>\n")
+  put("{player.closing(timeline)}</svg>\n")
 }
 
 fn draw_clock<E>(race: Race, layout: Layout, timeline: Timeline, put: fn(Html) fails E) {
@@ -157,9 +158,11 @@ fn draw_panel<E>(
   corner = layout.list_corner()
   put("<g transform='translate({corner.x} {corner.y})'>\n")
   put(timeline.between(1, lane.turns.size + 1, () => panel.headings(lane.method)))
-  for index, turn in lane.turns {
-    put(timeline.during(index + 1, () => panel.waiting_list(turn, index, lane.method)))
-  }
+  player.in_batches(put, add => {
+    for index, turn in lane.turns {
+      add(timeline.during(index + 1, () => panel.waiting_list(turn, index, lane.method)))
+    }
+  })
 
   put(timeline.onward(lane.turns.size + 1, () => panel.result(lane, race.bites_allowed)))
   put("</g>")

@@ -12,6 +12,8 @@ pub data Timeline {
   span: Span,         // The moments that are shown.
 }
 
+pub fn Timeline.is_still(self) -> Bool { @span.first == @span.last }
+
 // In milliseconds from the start of the animation.
 pub fn Timeline.start_of(self, tick: Tick) -> Int { @time_before(tick) - @time_before(@span.first) }
 

@@ -7,10 +7,10 @@ import ./search { Method }
 import ./svg { Shape, frame }
 import ./viewer { source_of }
 
-// What's painted, in order. A group paints nothing itself.
+// What's painted, in order. A group paints nothing itself, and nor does the player.
 fn painted(shapes: [Shape]) -> List<Shape> {
   shapes
-    .filter(shape => shape.kind != "g")
+    .filter(shape => shape.kind is not "g" | "cornrace" | "player")
     .map(shape => Shape { ..shape, is_displayed: true, change: none })
 }
 

@@ -20,11 +20,11 @@ RACES = [
 def shapes(element, around=()):
     """What's drawn, in order, each with what the groups around it say of its place, look and time."""
     tag = element.tag.split("}")[1]
-    settings = around + tuple(element.items())
+    settings = around + tuple(item for item in element.items() if item != ("class", "cornrace"))
     if tag in ("svg", "defs", "g"):
         timing = [item for change in element.findall("{*}set") for item in change.items()]
         return [shape for child in element for shape in shapes(child, settings + tuple(timing))]
-    if tag == "set":
+    if tag == "set" or element.get("class") == "player":
         return []
     return [(tag, settings, element.text, [(span.items(), span.text) for span in element])]
 

@@ -1,0 +1,3 @@
+<style class="player">
+.cornrace text, .cornrace use { display: inherit }
+</style>
