@@ -28,6 +28,8 @@ None.
 15. The cost given for a route is the sum of what its squares cost, with each boardwalk counted as 0.
 16. A maze with no boardwalk gives exactly the same answer key and summary as it did before there
     were boardwalks, and its picture draws the same at each moment.
+17. Played in real time, a race shows each tick in order, and the whole pause. README.md gives the
+    limits.
 
 ## Other rules
 - Eating corn costs 1, like a step on a path, and a bite.

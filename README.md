@@ -104,8 +104,20 @@ steps from it. A* counts 1 for each of those distances at which the maze has no 
 distances have one, the more she searches like Dijkstra.
 
 Mazes of up to about 20 by 12 squares read best. There's no limit, but the SVG grows by some 4 KB a
-tick: 30 by 30 squares with 3 bites made 11 MB, which took Chromium about 15 seconds to open. Far
+tick: 30 by 30 squares with 3 bites made 11 MB, which took Chromium about 7 seconds to open. Far
 beyond that, the searches slow down too: 120 by 120 squares with 99 bites took about 20 seconds.
+
+## Playing a picture
+
+Opened by itself, an animation or a stretch starts without a click, and shows every tick in order
+and the whole pause. A small script in the picture holds the race back whenever the browser falls
+behind, so a slow machine plays it more slowly, and a tab that's out of sight waits. The limits are:
+- That's tested in Chromium, at the default speed, on up to 30 by 30 squares with 3 bites. Larger
+  races are held back in the same way, but take ever longer to open.
+- With a `--tick` under 100ms, ticks can be skipped.
+- As an `<img>` in a page, or where scripts are blocked, the race still plays, but nothing holds it
+  back. A large one can then lose its first ticks: 30 by 30 lost about a second. For a class, open
+  it by itself, or show a stretch.
 
 ## What's proved, and what's tested
 
@@ -168,6 +180,9 @@ given for a cow's choice. These are only tested:
   - One race is played in Chromium. At the end of four more, its pixels show that no route or arc
     touches a label, and at three pauses that the ring doesn't (test/labels.py). Colors, the
     sprites' art, other browsers and slide programs aren't checked.
+- **Playing in real time.** The frames that Chromium paints are compared with stills: the first
+  eight ticks of 20 by 12 and 30 by 30 squares, a small race as an `<img>` (test/real_time.py), and
+  three random races to their ends, while the browser is stalled (test/stalls.py).
 - **The answer key's words and order, its `takes` lines, and that it tells the picture's race,**
   against the same plain search (src/answer_key.tests).
 - **That a maze with no boardwalk gives the same output as before there were any,** in eight runs

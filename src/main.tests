@@ -58,7 +58,9 @@ test "--out saves what would have been printed" with scenarios {
   })
 }
 
-fn without_times(all: [Shape]) -> List<Shape> { all.map(shape => Shape { ..shape, change: none }) }
+fn without_times(all: [Shape]) -> List<Shape> {
+  all.filter(shape => shape.kind != "cornrace").map(shape => Shape { ..shape, change: none })
+}
 
 // These are among the hard lessons, whose pictures the other tests read frame by frame.
 test "each example prints its summary, and saves that same race" with scenarios {
@@ -117,6 +119,16 @@ test "--tick and --pause set the pace" with scenarios {
     for wrong in ["--tick 0s", "--tick 2h", "--pause -1s", "--pause 2h"] {
       expect run_command("maze {wrong}").exit_code == 2
     }
+  })
+}
+
+test "the player's stride is less than a tick, and it watches until the last moment"
+    with scenarios {
+  (options, stride, end) =
+    each(("", 266, 8800), ("--tick 3s --at 3-5", 2000, 6000), ("--tick 1ms", 66, 6007))
+  with_tool(() => {
+    group = svg.only(svg.shapes(run_command("maze {options}").stdout), "cornrace")
+    expect (group.number("data-stride-ms"), group.number("data-end-ms")) == (stride, end)
   })
 }
 

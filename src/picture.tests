@@ -161,4 +161,7 @@ test "bites are the reason even if the square is nearer the goal too" {
     == "B1 before A1 with 1 bite: tied at 2, but fewer bites"
 }
 
-test "searches that never disagree never pause" { expect not svg_of("S.G", 0).contains("Paused") }
+test "searches that never disagree never pause" {
+  all = drawn(Lesson { text: "S.G", bites: 0 })
+  expect all.all(shape => shape.kind == "player" or not shape.text.contains("Paused"))
+}

@@ -2,14 +2,22 @@
 import markup
 import ./timeline { Timeline }
 
-// Chromium lays out the text and sprites of a hidden group unless they're hidden themselves, so
-// the style has them follow their group.
+// A style and a script. Chromium lays out the text and sprites of a hidden group unless they're
+// hidden themselves, so the style has them follow their group. The race plays without the script
+// too, as it has to in an <img>. It's read as both XML and HTML, so it can't hold a < or an &.
 const helpers: Html = embed "player.html"
+
+// Ticks that are quicker than this are for hurrying through a race, and aren't waited for.
+const quickest_watched_tick = 100ms
 
 // Goes before all that's drawn.
 pub fn opening(timeline: Timeline) -> Html {
   if timeline.is_still() { return "" }
-  "<g class='cornrace'>{helpers}"
+
+  // This is less than a tick, so that each tick gets a frame, and time to be seen.
+  stride_ms = max(timeline.tick_time, quickest_watched_tick).ms() * 2 / 3
+  end_ms = timeline.start_of(timeline.span.last)
+  "<g class='cornrace' data-stride-ms='{stride_ms}' data-end-ms='{end_ms}'>{helpers}"
 }
 
 pub fn closing(timeline: Timeline) -> Html {

@@ -94,21 +94,21 @@ class Browser:
 class Race:
     """Has the pixels of some moments of a race, which are those that have to play, in this order."""
 
-    def __init__(self, browser, maze, options, moments):
-        self.browser, self.maze, self.options = browser, maze, options
+    def __init__(self, browser, maze, options, moments, page=saved):
+        self.browser, self.maze, self.options, self.page = browser, maze, options, page
         self.moments, self.stills = list(moments), {}
         for moment in self.moments:
-            browser.open(saved(self.draw(f"--at {moment}")))
+            browser.open(self.address(f"--at {moment}"))
             self.stills[browser.screenshot()] = moment
 
-    def draw(self, options=""):
-        return draw(self.maze, f"{self.options} {options}")
+    def address(self, options=""):
+        return self.page(draw(self.maze, f"{self.options} {options}"))
 
-    def play(self, address):
+    def play(self, options=""):
         """Returns what was shown until the last of the moments, each with the time it appeared."""
         browser, shown = self.browser, []
         browser.record()
-        browser.open(address)
+        browser.open(self.address(options))
         browser.wait_for(lambda _: self.moments[-1] in self.painted(), seconds=60)
         browser.call("Page.stopScreencast")
         for (time, _), moment in zip(browser.frames, self.painted()):

@@ -50,7 +50,15 @@ S.~#...##..~.#..#.~~...~......
 ...~#~.....~~.#.....~.#~#...~G
 """
 
+def in_an_image(picture):
+    return saved(f'<img src="{saved(picture)}" height="600">', ".html")
+
+
 with Browser() as browser:
     for maze in CLASSROOM, LARGEST:
         race = Race(browser, maze, "--bites 3", range(1, 9))
-        race.check(race.play(saved(race.draw())), paused_tick=3, pause=6)
+        race.check(race.play(), paused_tick=3, pause=6)
+
+    # No script runs in an image, so nothing waits for a slow browser. Long ticks make up for that.
+    race = Race(browser, "S9G\n...\n", "--tick 1s --pause 2s", range(1, 5), page=in_an_image)
+    race.check(race.play(), paused_tick=2, pause=2)

@@ -20,7 +20,7 @@ RACES = [
 def shapes(element, around=()):
     """What's drawn, in order, each with what the groups around it say of its place, look and time."""
     tag = element.tag.split("}")[1]
-    settings = around + tuple(item for item in element.items() if item != ("class", "cornrace"))
+    settings = around if element.get("class") == "cornrace" else around + tuple(element.items())
     if tag in ("svg", "defs", "g"):
         timing = [item for change in element.findall("{*}set") for item in change.items()]
         return [shape for child in element for shape in shapes(child, settings + tuple(timing))]
