@@ -124,9 +124,7 @@ class Race:
 
     def check(self, shown, paused_tick, pause):
         order, times = zip(*shown)
-        assert self.moments[0] in order, order
-        start = order.index(self.moments[0])
-        assert list(order[start:]) == self.moments, order
+        assert list(order) in (self.moments, ["blank", *self.moments]), order
         if paused_tick in self.moments[:-1]:
-            paused = order.index(paused_tick, start)
+            paused = order.index(paused_tick)
             assert times[paused + 1] - times[paused] >= pause, shown
