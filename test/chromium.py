@@ -95,20 +95,20 @@ class Race:
     """Has the pixels of some moments of a race, which are those that have to play, in this order."""
 
     def __init__(self, browser, maze, options, moments, page=saved):
-        self.browser, self.maze, self.options, self.page = browser, maze, options, page
+        self.browser, self.maze, self.options = browser, maze, options
         self.moments, self.stills = list(moments), {}
         for moment in self.moments:
-            browser.open(self.address(f"--at {moment}"))
+            browser.open(page(self.draw(f"--at {moment}")))
             self.stills[browser.screenshot()] = moment
 
-    def address(self, options=""):
-        return self.page(draw(self.maze, f"{self.options} {options}"))
+    def draw(self, options=""):
+        return draw(self.maze, f"{self.options} {options}")
 
-    def play(self, options=""):
+    def play(self, address):
         """Returns what was shown until the last of the moments, each with the time it appeared."""
         browser, shown = self.browser, []
         browser.record()
-        browser.open(self.address(options))
+        browser.open(address)
         browser.wait_for(lambda _: self.moments[-1] in self.painted(), seconds=60)
         browser.call("Page.stopScreencast")
         for (time, _), moment in zip(browser.frames, self.painted()):

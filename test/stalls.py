@@ -2,7 +2,7 @@
 """However long a browser is held up, and whenever, it goes on to show each moment of a race in
 order, and the whole pause. This plays random races and stretches to their ends, with random stalls."""
 import random, re
-from chromium import Browser, Race, draw
+from chromium import Browser, Race, draw, saved
 
 STALLS = """addEventListener("load", () => {
   for (const [at, ms] of %s) {
@@ -27,7 +27,7 @@ def check(browser, tick_ms, is_stretch):
     stalls = [[at, random.randint(500, 1500)] for at in (0, *random.sample(range(length), 3))]
     print(repr(maze), options, f"from tick {first} with the stalls {stalls}")
     added = browser.call("Page.addScriptToEvaluateOnNewDocument", source=STALLS % stalls)
-    race.check(race.play(f"--at {first}-end"), paused_tick, pause=2)
+    race.check(race.play(saved(race.draw(f"--at {first}-end"))), paused_tick, pause=2)
     browser.call("Page.removeScriptToEvaluateOnNewDocument", **added)
 
 
