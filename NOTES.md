@@ -30,6 +30,7 @@ None.
     were boardwalks, and its picture draws the same at each moment.
 17. Played in real time, a race shows each tick in order, and the whole pause. README.md gives the
     limits.
+18. An animation that's opened by itself shows nothing of a later moment before its first.
 
 ## Other rules
 - Eating corn costs 1, like a step on a path, and a bite.

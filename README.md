@@ -109,15 +109,18 @@ beyond that, the searches slow down too: 120 by 120 squares with 99 bites took a
 
 ## Playing a picture
 
-Opened by itself, an animation or a stretch starts without a click, and shows every tick in order
-and the whole pause. A small script in the picture holds the race back whenever the browser falls
-behind, so a slow machine plays it more slowly, and a tab that's out of sight waits. The limits are:
+Opened by itself, an animation or a stretch is blank until it has loaded. It then starts without a
+click, and shows every tick in order and the whole pause. A small script in the picture holds the
+race back whenever the browser falls behind, so a slow machine plays it more slowly, and a tab
+that's out of sight waits. A viewer that can't animate shows the last moment. The limits are:
 - That's tested in Chromium, at the default speed, on up to 30 by 30 squares with 3 bites. Larger
   races are held back in the same way, but take ever longer to open.
 - With a `--tick` under 100ms, ticks can be skipped.
 - As an `<img>` in a page, or where scripts are blocked, the race still plays, but nothing holds it
   back. A large one can then lose its first ticks: 30 by 30 lost about a second. For a class, open
   it by itself, or show a stretch.
+- Where scripts are blocked, the last moment can show between the end of the picture's text and the
+  end of loading. That's an instant for a file by itself, but can be longer in a slow page.
 
 ## What's proved, and what's tested
 
@@ -182,7 +185,8 @@ given for a cow's choice. These are only tested:
     sprites' art, other browsers and slide programs aren't checked.
 - **Playing in real time.** The frames that Chromium paints are compared with stills: the first
   eight ticks of 20 by 12 and 30 by 30 squares, a small race as an `<img>` (test/real_time.py), and
-  three random races to their ends, while the browser is stalled (test/stalls.py).
+  three random races to their ends, while the browser is stalled (test/stalls.py). Nothing is
+  painted before the first moment, even of a picture that arrives in pieces (test/opening.py).
 - **The answer key's words and order, its `takes` lines, and that it tells the picture's race,**
   against the same plain search (src/answer_key.tests).
 - **That a maze with no boardwalk gives the same output as before there were any,** in eight runs

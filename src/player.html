@@ -1,5 +1,6 @@
 <style class="player">
 .cornrace text, .cornrace use { display: inherit }
+.cornrace:not(:has(+ g)) { display: none }
 </style>
 <script class="player">
 {
@@ -15,6 +16,14 @@
     if (end > shown) requestAnimationFrame(watch);
   };
 
-  addEventListener("load", () => requestAnimationFrame(watch));
+  // The clock starts only when the whole page has loaded.
+  const start = () => {
+    const is_loaded = document.readyState == "complete";
+    race.style.display = is_loaded ? "" : "none";
+    if (is_loaded) requestAnimationFrame(watch);
+  };
+
+  start();
+  document.addEventListener("readystatechange", start);
 }
 </script>

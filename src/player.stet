@@ -20,8 +20,10 @@ pub fn opening(timeline: Timeline) -> Html {
   "<g class='cornrace' data-stride-ms='{stride_ms}' data-end-ms='{end_ms}'>{helpers}"
 }
 
+// Until its clock starts, a browser would show the last moment, as a viewer that can't animate
+// does. So the style hides the race until this empty group has been read.
 pub fn closing(timeline: Timeline) -> Html {
-  if timeline.is_still() { "" } else { "</g>\n" }
+  if timeline.is_still() { "" } else { "</g><g></g>\n" }
 }
 
 const batch_size = 64

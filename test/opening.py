@@ -1,6 +1,7 @@
 #!/usr/bin/env python3
 """However little or much of an animation has arrived, Chromium paints nothing before its first
-moment, with scripts or without. A viewer that can't animate it paints the last."""
+moment. Without scripts, that holds until the end of its text has arrived. A viewer that can't
+animate it paints the last moment."""
 import random, re, threading, time
 from http.server import BaseHTTPRequestHandler, ThreadingHTTPServer
 from chromium import Browser, Race, saved
@@ -16,9 +17,9 @@ class Trickle(BaseHTTPRequestHandler):
         self.send_header("Content-Type", "image/svg+xml")
         if self.path == "/no_scripts":
             self.send_header("Content-Security-Policy", "script-src 'none'")
-            self.send_header("Content-Length", sum(map(len, self.server.pieces)))
         self.end_headers()
         for piece in self.server.pieces if "scripts" in self.path else []:
+            self.server.last_sent = time.time()
             self.wfile.write(piece)
             time.sleep(0.25)
 
@@ -28,16 +29,19 @@ class Trickle(BaseHTTPRequestHandler):
 
 def check_opening(browser, server, first, last):
     moments = [*range(first, 6), "end"] if last == "end" else range(first, last + 1)
-    race = Race(browser, MAZE, "--tick 1s --pause 0s", moments)
+    race = Race(browser, MAZE, "--pause 0s", moments)
     picture = race.draw(f"--at {first}-{last}").encode()
 
-    # With scripts, the server doesn't say how long the picture is, so the browser even has to wait
-    # when it has all of it.
-    for path in "scripts", "no_scripts":
+    def trickled(path):
         cuts = sorted([0, *random.sample(range(len(picture) - 20), 6), len(picture) - 20])
         server.pieces = [picture[start:end] for start, end in zip(cuts, [*cuts[1:], None])]
         print(f"--at {first}-{last} with {path}, cut at {cuts}")
-        race.check(race.play(f"http://127.0.0.1:{server.server_port}/{path}"), None, pause=0)
+        return race.play(f"http://127.0.0.1:{server.server_port}/{path}")
+
+    race.check(trickled("scripts"), None, pause=0)
+    shown = trickled("no_scripts")
+    assert all(moment == "blank" for moment, time in shown if time < server.last_sent), shown
+    assert shown[-1][0] != "blank", shown
 
     without_animation = re.sub("<set [^>]*>", "", picture.decode())
     for text in without_animation, re.sub("(?s)<script.*</script>", "", without_animation):
