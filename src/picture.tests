@@ -1,4 +1,6 @@
-import ./samples { Lesson }
+import random
+import ./moments { Pick }
+import ./samples { Lesson, hard_lessons, random_lesson }
 import ./svg { frame, in_part, texts }
 import ./viewer { LaneView, drawn }
 
@@ -164,4 +166,42 @@ test "bites are the reason even if the square is nearer the goal too" {
 test "searches that never disagree never pause" {
   all = drawn(Lesson { text: "S.G", bites: 0 })
   expect all.all(shape => shape.kind == "player" or not shape.text.contains("Paused"))
+}
+
+// A page has one set of ids, and a sprite is looked up in the first picture that has its id.
+fn expect_own_sprites(sources: [Text]) {
+  page = svg.definitions(sources.join(""))
+  for source in sources {
+    own = svg.definitions(source)
+    for id in svg.references(source) { expect own.has(id) and page.get(id) == own.get(id) }
+  }
+}
+
+// It has the same size, and mostly the same squares.
+fn with_one_square_changed(lesson: Lesson, edit rng: random.Rng) -> Lesson {
+  at = rng.below(lesson.text.size)
+  if lesson.text[at] is 'S' | 'G' | '\n' { return lesson }
+  symbol = Char(".#~09".bytes[rng.below(5)])
+  Lesson { ..lesson, text: "{lesson.text[..at]}{symbol}{lesson.text[at + 1..]}" }
+}
+
+test "pictures in one page each use their own sprites" (seed: u32) {
+  var rng = random.new(seed)
+  lesson = random_lesson(seed)
+  var sources = [
+    lesson,
+    lesson,
+    Lesson { ..lesson, bites: rng.below(10) },
+    with_one_square_changed(lesson, edit rng),
+    random_lesson(seed +% 1),
+  ].map(it => {
+    viewer.source_of(it, Pick.read(["1", "end", "1-end"][rng.below(3)]) else panic("it's a pick"))
+  })
+
+  rng.shuffle(edit sources)
+  expect_own_sprites(sources)
+}
+
+test "the hard lessons can share a page" {
+  expect_own_sprites(hard_lessons().map(lesson => viewer.source_of(lesson)))
 }

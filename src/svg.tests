@@ -75,6 +75,23 @@ pub fn shapes(source: Str) -> List<Shape> {
   closed
 }
 
+// The ids that the sprites are called by.
+pub fn references(source: Str) -> Set<Text> {
+  Set.of(shapes(source).filter_map(shape => shape.attribute("href")?.strip_prefix("#")))
+}
+
+// The source of the first group that has each id. A sprite's ends with its line.
+pub fn definitions(source: Str) -> Map<Text, Text> {
+  var first = Map<Text, Text>()
+  for line in source.lines() {
+    (_, some(rest)) = line.cut_text(" id=\"") else continue
+    id = rest.cut('"').0
+    if not first.has(id) { first[id] = line }
+  }
+
+  first
+}
+
 pub fn frame(all: [Shape], ms: Int) -> List<Shape> {
   all.filter(shape => match shape.change {
     some(change) if change.begin <= ms < change.end => change.is_displayed
