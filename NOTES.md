@@ -31,6 +31,7 @@ None.
 17. Played in real time, a race shows each tick in order, and the whole pause. README.md gives the
     limits.
 18. An animation that's opened by itself shows nothing of a later moment before its first.
+19. A picture shows its own maze and race, whatever other pictures share its page.
 
 ## Other rules
 - Eating corn costs 1, like a step on a path, and a bite.

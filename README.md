@@ -122,6 +122,10 @@ that's out of sight waits. A viewer that can't animate shows the last moment. Th
 - Where scripts are blocked, the last moment can show between the end of the picture's text and the
   end of loading. That's an instant for a file by itself, but can be longer in a slow page.
 
+A picture's text can also be pasted into a web page. It looks and plays as it does by itself,
+whatever other pictures are there, and even if it's there twice. They all start when the page has
+loaded.
+
 ## What's proved, and what's tested
 
 Proved of the searches, for every maze and number of bites:
@@ -187,6 +191,8 @@ given for a cow's choice. These are only tested:
   eight ticks of 20 by 12 and 30 by 30 squares, a small race as an `<img>` (test/real_time.py), and
   three random races to their ends, while the browser is stalled (test/stalls.py). Nothing is
   painted before the first moment, even of a picture that arrives in pieces (test/opening.py).
+- **Pictures that share a page.** Each finds its own sprites, on generated pages (src/picture.tests).
+  Two pages are painted in Chromium (test/pasted.py).
 - **The answer key's words and order, its `takes` lines, and that it tells the picture's race,**
   against the same plain search (src/answer_key.tests).
 - **That a maze with no boardwalk gives the same output as before there were any,** in eight runs

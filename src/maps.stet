@@ -8,15 +8,16 @@ import ./wording
 
 // Defines the maze once, as sprites that every layer of every lane uses: its ground, the costs of
 // its mud and boardwalks, and the labels of its columns and rows.
-pub fn maze_sprites(maze: Maze, cell: Int) -> Html {
+pub fn maze_sprites(maze: Maze, layout: Layout) -> Html {
+  cell = layout.cell
   (width, height) = (maze.width() * cell, maze.height() * cell)
   var parts = List<Html>(), costs = List<Html>(), axes = List<Html>(), grid = ""
   for row in 0..maze.height() {
     for column in 0..maze.width() {
       ground = maze.ground(Square { row, column }) else panic("a maze is a rectangle")
       at = Point { x: column * cell, y: row * cell }
-      parts.push(art.ground(ground, at))
-      costs.push(art.cost(ground, at))
+      parts.push(art.ground(ground, at, layout))
+      costs.push(art.cost(ground, at, layout))
     }
   }
 
@@ -36,16 +37,16 @@ pub fn maze_sprites(maze: Maze, cell: Int) -> Html {
   }
 
   """
-    <g id="field"><rect width="{width}" height="{height}" fill="#f8efd4"/>{parts}<path d="{grid}" stroke="#33302a" opacity="0.12"/></g>
-    <g id="costs">{costs}</g>
-    <g id="axes">{axes}</g>
+    <g id="field-{layout.id_suffix}"><rect width="{width}" height="{height}" fill="#f8efd4"/>{parts}<path d="{grid}" stroke="#33302a" opacity="0.12"/></g>
+    <g id="costs-{layout.id_suffix}">{costs}</g>
+    <g id="axes-{layout.id_suffix}">{axes}</g>
 
     """
 }
 
 pub fn in_each_layer(it: Sprite, layout: Layout) -> Html {
   var parts = List<Html>()
-  for layer in 0..layout.layer_count { parts.push(sprite(it, layout.map_corner(layer))) }
+  for layer in 0..layout.layer_count { parts.push(sprite(it, layout.map_corner(layer), layout)) }
   "{parts}\n"
 }
 
@@ -55,7 +56,7 @@ pub fn labels(layout: Layout) -> Html {
   for layer in 0..layout.layer_count {
     at = layout.map_corner(layer)
     parts.push("""
-      <text x="{at.x}" y="{at.y - 19}" class="layer">{wording.bites(layer)} used</text>{sprite(:axes, at)}
+      <text x="{at.x}" y="{at.y - 19}" class="layer">{wording.bites(layer)} used</text>{sprite(:axes, at, layout)}
 
       """)
   }
@@ -65,9 +66,11 @@ pub fn labels(layout: Layout) -> Html {
 
 // The start is in the first layer, and the goal counts in any of them.
 pub fn landmarks(maze: Maze, layout: Layout) -> Html {
-  var parts: List<Html> = [sprite(:start, layout.corner(Place { square: maze.start, bites: 0 }))]
+  var parts: List<Html> = [
+    sprite(:start, layout.corner(Place { square: maze.start, bites: 0 }), layout),
+  ]
   for bites in 0..layout.layer_count {
-    parts.push(sprite(:goal, layout.corner(Place { square: maze.goal, bites })))
+    parts.push(sprite(:goal, layout.corner(Place { square: maze.goal, bites }), layout))
   }
 
   "{parts}"
@@ -76,7 +79,12 @@ pub fn landmarks(maze: Maze, layout: Layout) -> Html {
 // A square that has been taken, with a line back to the one that it was reached from.
 pub fn trodden(place: Place, came_from: Place?, maze: Maze, layout: Layout) -> Html {
   corner = layout.corner(place)
-  stubble: Html = if maze.ground(place.square) == :corn { sprite(:eaten, corner) } else { "" }
+  stubble: Html = if maze.ground(place.square) == :corn {
+    sprite(:eaten, corner, layout)
+  } else {
+    ""
+  }
+
   line: Html = if came_from is some(previous) and previous.bites == place.bites {
     (from, to) = (layout.center(previous), layout.center(place))
     "<path d='M{from.x} {from.y}L{to.x} {to.y}' class='trail'/>"
@@ -84,14 +92,14 @@ pub fn trodden(place: Place, came_from: Place?, maze: Maze, layout: Layout) -> H
     ""
   }
 
-  "{stubble}{sprite(:trodden, corner)}{line}"
+  "{stubble}{sprite(:trodden, corner, layout)}{line}"
 }
 
 // A square of the frontier, with its rank if there's room to read one. The goal's ring goes around
 // the barn, and its rank above the door.
 pub fn waiting(entry: Entry, maze: Maze, layout: Layout) -> Html {
   is_goal = entry.place.square == maze.goal
-  ring = sprite(if is_goal { :waiting_goal } else { :waiting }, layout.corner(entry.place))
+  ring = sprite(if is_goal { :waiting_goal } else { :waiting }, layout.corner(entry.place), layout)
   size = layout.cell * 10 / (8 + 8 * max("{entry.rank()}".size, 2))
   if size < 7 { return ring }
 
@@ -116,7 +124,7 @@ pub fn route(found: Route, maze: Maze, layout: Layout) -> Html {
     if maze.ground(square) == :corn {
       place.bites += 1
       landing = layout.center(place)
-      eaten.push(sprite(:eaten, layout.corner(place)))
+      eaten.push(sprite(:eaten, layout.corner(place), layout))
       line.add("M{landing.x} {landing.y}")
       hops.add("M{to.x} {to.y}Q{(to.x + landing.x) / 2} {to.y - 60} {landing.x} {landing.y}")
     }

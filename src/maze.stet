@@ -94,6 +94,9 @@ pub fn Maze.ground(self, square: Square) -> Ground? {
   row.get(square.column)
 }
 
+// It's the same for two mazes just if they have the same ground.
+pub fn Maze.ground_as_text(self) -> Text { "{@rows}" }
+
 pub fn Maze.has_boardwalk(self) -> Bool { @rows.any(row => row.has(:boardwalk)) }
 
 // A walk to the goal has to step onto a square at each smaller distance from it. That costs at

@@ -29,11 +29,11 @@ pub fn draw<E>(
     <title>Searches race through corn</title>
     <desc>{wording.summary(race)}</desc>
     {art.styles}<defs>
-    {art.sprites(layout.cell, race.maze.has_boardwalk())}{maps.maze_sprites(race.maze, layout.cell)}</defs>
+    {art.sprites(layout, race.maze.has_boardwalk())}{maps.maze_sprites(race.maze, layout)}</defs>
     {player.opening(timeline)}<rect width="{width}" height="{height}" fill="#f3eedf"/>
     <text x="{margin}" y="34" class="title">Searches race through corn</text>
     <text x="356" y="34" class="note">Each cow is allowed {wording.bites(race.bites_allowed)}.</text>
-    {art.legend(layout.cell, race.maze.has_boardwalk())}
+    {art.legend(layout, race.maze.has_boardwalk())}
 
     """)
 
@@ -109,12 +109,12 @@ fn draw_lane<E>(lane: Lane, race: Race, layout: Layout, timeline: Timeline, put:
   draw_frontier(lane, race.maze, layout, timeline, put)
   put(maps.in_each_layer(:costs, layout))
   for index, turn in lane.turns {
-    put(timeline.during(index + 1, () => art.sprite(:cow, layout.corner(turn.taken.place))))
+    put(timeline.during(index + 1, () => art.sprite(:cow, layout.corner(turn.taken.place), layout)))
   }
 
   if lane.route is not none {
     arrival = lane.turns[lane.turns.size - 1].taken.place
-    put(timeline.onward(finish, () => art.sprite(:cow, layout.corner(arrival))))
+    put(timeline.onward(finish, () => art.sprite(:cow, layout.corner(arrival), layout)))
   }
 }
 

@@ -26,11 +26,15 @@ pub fn Shape.number(self, name: Str) -> Int {
   number(@attribute(name) else panic("an attribute is missing"))
 }
 
+// Leaves out the suffix that tells a sprite from other pictures'.
+fn name_in(id: Str) -> Text { id.cut('-').0 }
+
 fn shape_in(parent: Shape, tag: Str) -> Shape {
   var shape = Shape { ..parent, text: "", tag: tag.replace("'", "\"") }
   if shape.attribute("display") == "none" { shape.is_displayed = false }
-  shape.kind = shape.attribute("href") else shape.attribute("class") else tag.cut(' ').0
-  shape.part = shape.attribute("id") else parent.part
+  shape.kind =
+    shape.attribute("href").map(name_in) else shape.attribute("class") else tag.cut(' ').0
+  shape.part = shape.attribute("id").map(name_in) else parent.part
   (x, y) = if tag.starts_with("circle ") { ("cx", "cy") } else { ("x", "y") }
   shape.x += number(shape.attribute(x) else "0")
   shape.y += number(shape.attribute(y) else "0")

@@ -1,7 +1,7 @@
 #!/usr/bin/env python3
 """A maze with no boardwalk gives the same answer key and summary, byte for byte, as it did before
 there were boardwalks, and a picture with the same shapes at the same times."""
-import hashlib, os, subprocess, sys
+import hashlib, os, re, subprocess, sys
 import xml.etree.ElementTree as ElementTree
 
 FARM = "...#....#...\n.#.#.##.#.#G\nS~~~~#..#.#.\n.#~~~#.~~.#.\n.#.#.#.~~##.\n...#...#....\n"
@@ -36,7 +36,8 @@ for maze, options, expected in RACES:
     )
     output = run.stdout
     if "--trace" not in options:
-        output = repr(shapes(ElementTree.fromstring(output))).encode()
+        without_id_suffixes = re.sub(rb"-\d{9,}", b"", output)
+        output = repr(shapes(ElementTree.fromstring(without_id_suffixes))).encode()
     digest = hashlib.sha256(output + run.stderr).hexdigest()[:16]
     if digest != expected:
         problems.append(f"{maze!r} {options}: expected {expected}, but got {digest}")
