@@ -517,3 +517,40 @@ test "with no boardwalk, A* counts every step that's left" with scenarios {
     expect ran.stderr.contains("Dijkstra:      cost 4, 4 steps, 0 bites, after 5 ticks")
   })
 }
+
+const refusal = CommandResult { exit_code: 2, stderr: "cornrace: --out would overwrite a maze\n" }
+const empty_picture = "<svg xmlns=\"http://www.w3.org/2000/svg\"></svg>\n"
+
+test "a lesson that begins with a picture is left alone" with scenarios {
+  lesson = "{empty_picture}<pre>\nS.#\n..G\n</pre>\n"
+  with_tool(() => {
+    write_file("lesson.html", lesson)
+    expect run_command("--out lesson.html {each("", "--trace")}", input: "S.#\n..G\n") == refusal
+    expect read_file("lesson.html") == lesson
+  })
+}
+
+test "an earlier picture is replaced, even one of the same maze" with scenarios {
+  text = each("S.#\n..G\n", "SG", "GS")
+  with_tool(() => {
+    picture = run_command("", input: text)
+    write_file("old.svg", each(empty_picture, picture.stdout[..]))
+    expect run_command("--out old.svg", input: text) == CommandResult { stderr: picture.stderr }
+    expect read_file("old.svg") == picture.stdout
+  })
+}
+
+test "a ruler of digits is a row" with scenarios {
+  with_tool(() => {
+    ran = run_command("--trace --at end", input: "0123\nS#.G\n.#..\n")
+    expect ran.stdout == """
+      End
+        Breadth-first: A2, A1, B1, C1, D1, D2
+        Dijkstra: A2, A1, B1, C1, C2, D2
+        A*: A2, A1, B1, C1, C2, D2
+
+      """
+    expect ran.exit_code == 0
+    expect ran.stderr.contains("Dijkstra:      cost 5, 5 steps, 0 bites, after 7 ticks")
+  })
+}
