@@ -1,6 +1,9 @@
 // These tests run the real main on a simulated machine.
 import file_details
-import server/scenarios { CommandResult, main_host, read_file, run_command, write_file }
+import random
+import server/scenarios {
+  CommandResult, main_host, read_file, read_file_bytes, run_command, write_file,
+}
 import ./samples
 import ./svg { Shape }
 import ./viewer
@@ -552,5 +555,32 @@ test "a ruler of digits is a row" with scenarios {
       """
     expect ran.exit_code == 0
     expect ran.stderr.contains("Dijkstra:      cost 5, 5 steps, 0 bites, after 7 ticks")
+  })
+}
+
+test "a file is left alone if it has the maze's text in it, and only then, however it begins" (
+  seed: u32,
+  noise: List<u8>,
+) with scenarios {
+  var rng = random.new(seed)
+  text = samples.random_lesson(seed).text
+  options = "--out out --at 1 {each("", "--trace")}"
+  with_tool(() => {
+    // The program's own outputs are among the beginnings, whole and cut short.
+    picture = run_command("--at 1", input: text).stdout
+    key = run_command("--trace", input: text).stdout
+    for start in [picture.bytes, key.bytes, text.bytes[1..], noise] {
+      before = start.first_items([rng.below(9), start.size][rng.below(2)])
+      lesson = concat([before, text, noise])
+      write_file("out", lesson)
+      expect run_command(options, input: text) == refusal
+      expect read_file_bytes("out") == lesson
+
+      // No maze has a question mark.
+      other = concat([before, "?", text.replace("G", "?")])
+      write_file("out", other)
+      expect run_command(options, input: text).exit_code
+        == if before.contains(text) { 2 } else { 0 }
+    }
   })
 }
