@@ -49,12 +49,10 @@ fn holds_a_maze(path: Path, given: [u8]) -> Bool {
   existing = io.stat(path) else return false
   if existing.kind != :file or existing.size == 0 { return false }
 
-  // An earlier picture or answer key may be too large to read whole. A title can begin as a key
-  // does, so that's still searched.
+  // An earlier picture or answer key may be too large to read whole, and no maze begins as they do.
   file = io.open(path)
-  if file.read_exact(0, 5) is some(start) {
-    if start == "<svg ".bytes { return false }
-    if start == "Tick ".bytes { return file_contains(file, given.trim()) }
+  if file.read_exact(0, 5) is some(start) and (start == "<svg ".bytes or start == "Tick ".bytes) {
+    return file_contains(file, given.trim())
   }
 
   contents = file.read_all()

@@ -404,16 +404,16 @@ test "the key goes where the picture would, and never onto a maze" with scenario
   })
 }
 
-test "an earlier key is replaced, unless the maze is in it too" with scenarios {
+test "an earlier key or picture is replaced, unless the maze is in it too" with scenarios {
   with_tool(() => {
-    key = run_command("maze --trace").stdout
-    write_file("out", key)
+    earlier = run_command(each("maze --trace", "maze")).stdout
+    write_file("out", earlier)
     expect run_command("maze --trace --at end -o out").exit_code == 0
     expect read_file("out") == run_command("maze --trace --at end").stdout
 
     // The maze lies across the end of a chunk, whichever power of two that is.
     for power in 12..=20 {
-      lesson = key.pad_end((1 << power) - 5) + muddy_maze + key
+      lesson = earlier.first_bytes(4000).pad_end((1 << power) - 5) + muddy_maze + earlier
       write_file("out", lesson)
       expect run_command("maze --trace -o out")
         == CommandResult { exit_code: 2, stderr: "cornrace: --out would overwrite a maze\n" }
