@@ -1,6 +1,7 @@
 // These tests run the real main on a simulated machine.
 import file_details
 import random
+import sim
 import server/scenarios {
   CommandResult, main_host, read_file, read_file_bytes, run_command, write_file,
 }
@@ -582,5 +583,59 @@ test "a file is left alone if it has the maze's text in it, and only then, howev
       expect run_command(options, input: text).exit_code
         == if before.contains(text) { 2 } else { 0 }
     }
+  })
+}
+
+// The files beside the maze and the output.
+fn other_files() -> List<List<u8>> {
+  var found = List<List<u8>>()
+  main_host().edit_disk(disk => {
+    for name, contents in disk.files {
+      if name is not "maze" | "out" { found.push(contents) }
+    }
+  })
+
+  found
+}
+
+test "a maze is left alone whenever it's saved, but for the instant before the rename"
+    with scenarios {
+  command = each("maze", "maze --trace")
+  earlier: Str? = each(none, "Some notes\n", empty_picture)
+  saved = each("S.G", "{empty_picture}{muddy_maze}")
+  with_tool(() => {
+    output = run_command(command).stdout
+    var outcomes = ""
+    for operation in 1..=100 {
+      main_host().edit_disk(disk => { _ = disk.files.swap_remove("out") })
+      if earlier is some(text) { write_file("out", text) }
+      (ran, interruption) = sim.pause_at_file_operation(
+        operation,
+        1m,
+        () => run_command("{command} --out out"),
+        _ => {
+          found = (read_file("out"), other_files())
+          write_file("out", saved)
+          found
+        },
+      )
+
+      (replaced, beside) = interruption else break
+      expect other_files().is_empty()
+      if ran == refusal {
+        expect read_file("out") == saved
+        outcomes.add("refused ")
+      } else if replaced == output {
+        expect ran.exit_code == 0 and read_file("out") == saved
+        outcomes.add("after ")
+      } else {
+        // Nothing was left to write.
+        expect ran.exit_code == 0 and beside == [copy output.bytes]
+        outcomes.add("lost ")
+      }
+    }
+
+    // The instant has two operations: a sync with nothing left to do, and the rename.
+    expect outcomes.contains("refused lost lost after") and outcomes.count("lost") == 2
   })
 }
