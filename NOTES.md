@@ -13,7 +13,8 @@ None.
 5. The race pauses at the first choice where the searches disagree, and nowhere else.
 6. Neither the picture nor the answer key is ever written to a file that's a valid maze, or that has
    the given maze's text in it, by `--out` or through standard output. That holds however the maze
-   came in, and however the file begins.
+   came in, and however the file begins, and if it became one during the run. README.md gives the
+   instants that can't be covered.
 7. Every search ends, and takes no square twice in one layer.
 8. A square joins a layer's list only by a shorter way than each that's already known with as few
    bites or fewer.
@@ -76,5 +77,6 @@ None.
   its square, at a distance of 0.
 - Blank lines, spaces at the end of a line and a byte-order mark are ignored in a maze.
 - The picture or the answer key can replace any file that rule 6 doesn't protect, whatever it holds.
-  If the file can't be read, so that it might be a maze, it's left alone and the exit code is 3.
+  If the file can't be read, so that it might be a maze, it's left alone and the exit code is 3. One
+  that changes while it's read is read again, until it holds still.
 - `--tick` and `--pause` are rounded down to whole milliseconds.

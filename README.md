@@ -70,6 +70,17 @@ Whole lists make a long key: 30 by 30 squares with 3 bites made 17 MB, and 200 b
 a minute and a half. At that size, a still or ten ticks of the key took under 3 seconds, and the
 whole animation about 4.
 
+## What's never overwritten
+
+Neither a picture nor an answer key is written to a file that's a maze, or that has the given maze's
+text in it, byte for byte. The command exits with 2, and leaves the file as it was. It looks before
+the race, and again just before it replaces the file or starts to print. That can't cover:
+- a maze that's saved in the instant between the last look and the replacing, which is after all
+  the output is on the disk
+- a maze that's saved to the file that standard output goes to, once the printing has begun
+- a file that becomes a maze only when a pipe rewrites it
+- a maze that the shell empties before the command starts, as with `> maze`
+
 ## Writing a maze
 
 A maze is a rectangle of text, with a line for each row. Cows step right, down, left or up, and
@@ -202,12 +213,11 @@ given for a cow's choice. These are only tested:
   200 squares with 3 bites (test/large_parts.py).
 - **The order of ties, the reasons at the pause, and the lists that are recorded at each tick,**
   against that plain search (src/model.tests).
-- **The options, and refusing to overwrite a maze.** It's proved only that a run writes one file at
-  most, and checks it first. That the check recognizes a maze (test/overwrite.py) and leaves an
-  unreadable file alone (src/main.tests) is tested. The check doesn't protect:
-  - a maze that's saved to that file while the command runs, since it looks once, before the race
-  - a file that becomes a maze only when a pipe rewrites it
-  - a maze that the shell empties before the command starts, as with `> maze`
+- **The options, and refusing to overwrite a maze.** It's proved only that a run saves or prints
+  once at most, that it checks the file first, and that a save checks again once the output is on
+  the disk. It's tested that the check recognizes a maze (test/overwrite.py), finds the maze's text
+  after any beginning, leaves an unreadable file alone, and notices a maze that's saved before any
+  of a run's file operations but the last instant's (src/main.tests, test/saved_meanwhile.py).
 
 Checked at run time: the ranges of the options, and the indexes and arithmetic of reading and
 drawing.

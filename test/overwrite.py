@@ -39,6 +39,10 @@ ELSEWHERE = [
     ("> out", PICTURE + b"\n", PICTURE),
     (">> out", b"Some notes\n", b"Some notes\n" + PICTURE),
     ("-o /dev/stdout >> out", PICTURE, PICTURE + PICTURE),
+    ("-o /dev/fd/1 > out", None, PICTURE),
+    ("-o /dev/fd/4 4> out", None, PICTURE),
+    ("-o /dev/fd/4 4>&1 | cat > out", None, PICTURE),
+    ("-o /dev/null", None, None),
     ("| cat > out", None, PICTURE),
     ("-o out", KEY, PICTURE),
     ("--trace -o out", PICTURE, KEY),
@@ -97,6 +101,9 @@ for maze, way_in in WAYS_IN:
         check(f"{way_in} --trace {way_out}", maze, 2)
     for way_out, before, after in ELSEWHERE:
         check(f"{way_in} {way_out}", maze, 0, before, after)
+
+# A link to standard output is written to without a warning.
+check('ln -s /dev/stdout screen; cornrace maze -o screen > out 2> err; test "$(wc -l < err)" = 4', MAZE, 0, None, PICTURE)
 
 for way_in in [], ["/dev/stdin"]:
     for way_out in [], ["-o", "/dev/stdout"]:

@@ -31,7 +31,7 @@ def is_writing(folder, _):
     return os.listdir(folder)
 
 
-check("--bites 10 --at 2 --out new.txt", "--out", is_racing)
-check("--bites 3 --at 2 >> new.txt", "printing", is_racing)
+check("--bites 4 --at 2 --out new.txt", "--out", is_racing)
+check("--bites 4 --at 2 >> new.txt", "printing", is_racing)
 check("--bites 1 --out new.txt", "--out", is_writing)
 check("--bites 1 --trace --at 1-20000 --out new.txt", "--out", is_writing)
