@@ -639,3 +639,12 @@ test "a maze is left alone whenever it's saved, but for the instant before the r
     expect outcomes.contains("refused lost lost after") and outcomes.count("lost") == 2
   })
 }
+
+test "a byte-order mark isn't part of the maze's text" with scenarios {
+  with_tool(() => {
+    write_file("maze", concat([[0xEF, 0xBB, 0xBF], muddy_maze]))
+    write_file("lesson", "Lesson one\n{muddy_maze}")
+    expect run_command("maze --out lesson") == refusal
+    expect read_file("lesson") == "Lesson one\n{muddy_maze}"
+  })
+}
