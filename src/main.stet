@@ -74,11 +74,11 @@ fn holds_a_maze(path: Path, given: [u8]) -> Bool {
   // An earlier picture or answer key may be too large to read whole, and no maze begins as they do.
   file = io.open(path)
   if file.read_exact(0, 5) is some(start) and (start == "<svg ".bytes or start == "Tick ".bytes) {
-    return file_contains(file, given.trim())
+    return file_contains(file, maze.bare_text(given))
   }
 
   contents = file.read_all()
-  _ = maze.parse(contents) catch _ { return contents.contains(given.trim()) }
+  _ = maze.parse(contents) catch _ { return contents.contains(maze.bare_text(given)) }
   true
 }
 

@@ -170,6 +170,9 @@ fn ground_of(symbol: u8) -> Ground? {
 
 const byte_order_mark: [u8] = [0xEF, 0xBB, 0xBF]
 
+// What a maze's file holds, without what an editor may have put around it.
+pub fn bare_text(file: [u8]) -> [u8] { (file.strip_prefix(byte_order_mark) else file).trim() }
+
 // The table of symbols in README.md.
 spec fn stands_for(symbol: u8, ground: Ground) -> Bool {
   match ground {
