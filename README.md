@@ -81,10 +81,19 @@ the race, and again just before it replaces the file or starts to print. That ca
 - a file that becomes a maze only when a pipe rewrites it
 - a maze that the shell empties before the command starts, as with `> maze`
 
+`--out` replaces any other file, even a draft maze with a typo. A save that's interrupted leaves the
+old file as it was, but may leave a hidden one beside it, whose name ends in `.saving~`.
+
+Printing after a maze in the same file is refused, as in `(cat maze; cornrace maze --trace) > handout`.
+To make a handout of a maze and its key, let `cat` do the writing:
+
+    out/cornrace mazes/farm.txt --trace | cat mazes/farm.txt - > out/handout.txt
+
 ## Writing a maze
 
 A maze is a rectangle of text, with a line for each row. Cows step right, down, left or up, and
-never off the edge, so it needs no border.
+never off the edge, so it needs no border. Every line that isn't blank is a row, even a ruler of
+digits.
 
     ...#....#...
     .#.#.##.#.#G
@@ -117,6 +126,7 @@ distances have one, the more she searches like Dijkstra.
 Mazes of up to about 20 by 12 squares read best. There's no limit, but the SVG grows by some 4 KB a
 tick: 30 by 30 squares with 3 bites made 11 MB, which took Chromium about 7 seconds to open. Far
 beyond that, the searches slow down too: 120 by 120 squares with 99 bites took about 20 seconds.
+Many bites on a huge maze take minutes, and nothing is printed meanwhile.
 
 ## Playing a picture
 

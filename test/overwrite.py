@@ -35,6 +35,7 @@ ELSEWHERE = [
     ("-o out", None, PICTURE),
     ("-o out", b"", PICTURE),
     ("-o out", b"Some notes\n", PICTURE),
+    ("-o out", b"SOG\n", PICTURE),
     ("-o out", PICTURE + b"\n", PICTURE),
     ("> out", PICTURE + b"\n", PICTURE),
     (">> out", b"Some notes\n", b"Some notes\n" + PICTURE),
@@ -101,6 +102,10 @@ for maze, way_in in WAYS_IN:
         check(f"{way_in} --trace {way_out}", maze, 2)
     for way_out, before, after in ELSEWHERE:
         check(f"{way_in} {way_out}", maze, 0, before, after)
+
+# A handout can't be made by printing after the maze, but can in README.md's way.
+check("(cat maze; cornrace maze --trace) > out", MAZE, 2, None, MAZE)
+check("cornrace maze --trace | cat maze - > out", MAZE, 0, None, MAZE + KEY)
 
 # A link to standard output is written to without a warning.
 check('ln -s /dev/stdout screen; cornrace maze -o screen > out 2> err; test "$(wc -l < err)" = 4', MAZE, 0, None, PICTURE)
