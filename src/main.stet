@@ -34,6 +34,9 @@ Options is cli.Cli {
 claim before io.save_or_print(path, _) { refuse_to_overwrite(out: path) returned _ }
 claim before file_changes.save_by_writer(path, _, _) { refuse_to_overwrite(out: path) returned _ }
 
+// All of a save's bytes come before its sync, and so before its last check.
+claim before Writer.add(_, _) { Writer.sync never called }
+
 claim never uses files except [
   files.read,
   io.save_or_print,
