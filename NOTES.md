@@ -13,7 +13,7 @@ None.
 5. The race pauses at the first choice where the searches disagree, and nowhere else.
 6. Neither the picture nor the answer key is ever written to a file that's a valid maze, or that has
    the given maze's text in it, by `--out` or through standard output. That holds however the maze
-   came in, and however the file begins, and if it became one during the run. README.md gives the
+   came in, however the file begins, and even if it was saved during the run. README.md gives the
    instants that can't be covered.
 7. Every search ends, and takes no square twice in one layer.
 8. A square joins a layer's list only by a shorter way than each that's already known with as few

@@ -84,7 +84,7 @@ the race, and again just before it replaces the file or starts to print. That ca
 `--out` replaces any other file, even a draft maze with a typo. A save that's interrupted leaves the
 old file as it was, but may leave a hidden one beside it, whose name ends in `.saving~`.
 
-Printing after a maze in the same file is refused, as in `(cat maze; cornrace maze --trace) > handout`.
+Printing after a maze in the same file is refused, as in `(cat maze; cornrace maze --trace) > both`.
 To make a handout of a maze and its key, let `cat` do the writing:
 
     out/cornrace mazes/farm.txt --trace | cat mazes/farm.txt - > out/handout.txt
@@ -212,8 +212,8 @@ given for a cow's choice. These are only tested:
   eight ticks of 20 by 12 and 30 by 30 squares, a small race as an `<img>` (test/real_time.py), and
   three random races to their ends, while the browser is stalled (test/stalls.py). Nothing is
   painted before the first moment, even of a picture that arrives in pieces (test/opening.py).
-- **Pictures that share a page.** Each finds its own sprites, on generated pages (src/picture.tests).
-  Two pages are painted in Chromium (test/pasted.py).
+- **Pictures that share a page.** Each finds its own sprites, on generated pages
+  (src/picture.tests). Two pages are painted in Chromium (test/pasted.py).
 - **The answer key's words and order, its `takes` lines, and that it tells the picture's race,**
   against the same plain search (src/answer_key.tests).
 - **That a maze with no boardwalk gives the same output as before there were any,** in eight runs
