@@ -138,8 +138,8 @@ that's out of sight waits. A viewer that can't animate shows the last moment. Th
   races are held back in the same way, but take ever longer to open.
 - With a `--tick` under 100ms, ticks can be skipped.
 - As an `<img>` in a page, or where scripts are blocked, the race still plays, but nothing holds it
-  back. A large one can then lose its first ticks: 30 by 30 lost about a second. For a class, open
-  it by itself, or show a stretch.
+  back. A large one can then lose its first ticks: as an image, 30 by 30 lost tick 2 and most of its
+  pause. For a class, open it by itself, or show a short stretch.
 - Where scripts are blocked, the last moment can show between the end of the picture's text and the
   end of loading. That's an instant for a file by itself, but can be longer in a slow page.
 
