@@ -5,14 +5,8 @@ import ./samples
 import ./svg { Shape }
 import ./viewer
 
-pub const muddy_maze = "S9G\n.#.\n...\n"
-pub const muddy_summary = """
-  Breadth-first: cost 10, 2 steps, 0 bites, after 4 ticks
-  Dijkstra:      cost 6, 6 steps, 0 bites, after 7 ticks
-  A*:            cost 6, 6 steps, 0 bites, after 7 ticks
-  They first disagree at tick 2: Breadth-first takes B1, Dijkstra takes A2, A* takes A2.
-
-  """
+pub const muddy_maze: Text = samples.muddy_race.lesson.text
+pub const muddy_summary: Text = "{samples.muddy_race.summary}\n"
 
 pub fn with_tool(scene: fn()) {
   scenarios.run(main, autostart: false, files: [("maze", muddy_maze)], scene)
@@ -156,12 +150,11 @@ test "the saved picture has planks labeled 0, and explains them" with scenarios 
 // Stills and stretches.
 
 test "--at saves a still or a stretch, and the summary covers the whole race" with scenarios {
-  farm = samples.examples()[5]
   (at, first, last) = each(("2", 2, 2), ("25-40", 25, 40))
   with_tool(() => {
-    write_file("maze", farm.lesson.text)
+    write_file("maze", samples.farm)
     expect run_command("maze --bites 2 --at {at} --out part.svg")
-      == CommandResult { stderr: "{farm.summary}\n" }
+      == CommandResult { stderr: "{samples.farm_race.summary}\n" }
     saved = svg.shapes(read_file("part.svg") else panic("it was saved"))
     expect svg.texts(saved, "clock")
       == List.filled_by(last - first + 1, index => "Tick {first + index} of 114")

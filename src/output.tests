@@ -21,7 +21,7 @@ test "--out saves what would have been printed" with scenarios {
   })
 }
 
-test "the key goes where the picture would, and never onto a maze" with scenarios {
+test "the key goes where the picture would" with scenarios {
   with_tool(() => {
     expect run_command("maze --trace -o key.txt") == CommandResult { stderr: muddy_summary }
     expect read_file("key.txt") == run_command("maze --trace --tick 1s --pause 2m").stdout
@@ -29,38 +29,20 @@ test "the key goes where the picture would, and never onto a maze" with scenario
       exit_code: 3,
       stderr: "cornrace: couldn't write the answer key: \"nowhere/key.txt\": no such file or folder\n",
     }
-
-    write_file("maze", ".S\nG#\n")
-    expect run_command("maze --bites 1 --trace --out maze")
-      == CommandResult { exit_code: 2, stderr: "cornrace: --out would overwrite a maze\n" }
-    expect read_file("maze") == ".S\nG#\n"
   })
 }
 
-test "an earlier picture is replaced, even one of the same maze" with scenarios {
-  text = each("S.#\n..G\n", "SG", "GS")
+test "an earlier picture or key is replaced, even one of the same maze" with scenarios {
+  text = each(muddy_maze[..], "S.#\n..G\n", "SG", "GS")
+  command = each("", "maze --trace --at end")
   with_tool(() => {
-    picture = run_command("", input: text)
-    write_file("old.svg", each(empty_picture, picture.stdout[..]))
-    expect run_command("--out old.svg", input: text) == CommandResult { stderr: picture.stderr }
-    expect read_file("old.svg") == picture.stdout
-  })
-}
-
-test "an earlier key or picture is replaced, unless the maze is in it too" with scenarios {
-  with_tool(() => {
-    earlier = run_command(each("maze --trace", "maze")).stdout
-    write_file("out", earlier)
-    expect run_command("maze --trace --at end -o out").exit_code == 0
-    expect read_file("out") == run_command("maze --trace --at end").stdout
-
-    // The maze lies across the end of a chunk, whichever power of two that is.
-    for power in 12..=20 {
-      lesson = earlier.first_bytes(4000).pad_end((1 << power) - 5) + muddy_maze + earlier
-      write_file("out", lesson)
-      expect run_command("maze --trace -o out")
-        == CommandResult { exit_code: 2, stderr: "cornrace: --out would overwrite a maze\n" }
-      expect read_file("out") == lesson
+    write_file("maze", text)
+    printed = run_command(command, input: text)
+    for earlier in [empty_picture, run_command("maze").stdout, run_command("maze --trace").stdout] {
+      write_file("out", earlier)
+      expect run_command("{command} -o out", input: text)
+        == CommandResult { stderr: printed.stderr }
+      expect read_file("out") == printed.stdout
     }
   })
 }
@@ -69,16 +51,22 @@ test "an earlier key or picture is replaced, unless the maze is in it too" with 
 
 test "the maze is never overwritten" with scenarios {
   with_tool(() => {
-    expect run_command("maze -o ./maze")
-      == CommandResult { exit_code: 2, stderr: "cornrace: --out would overwrite a maze\n" }
+    expect run_command("maze -o ./maze") == refusal
     expect read_file("maze") == muddy_maze
+  })
+}
+
+test "the key never goes onto a maze" with scenarios {
+  with_tool(() => {
+    write_file("maze", ".S\nG#\n")
+    expect run_command("maze --bites 1 --trace --out maze") == refusal
+    expect read_file("maze") == ".S\nG#\n"
   })
 }
 
 test "a maze that's piped in isn't overwritten" with scenarios {
   with_tool(() => {
-    expect run_command("-o maze", input: muddy_maze)
-      == CommandResult { exit_code: 2, stderr: "cornrace: --out would overwrite a maze\n" }
+    expect run_command("-o maze", input: muddy_maze) == refusal
     expect read_file("maze") == muddy_maze
   })
 }
@@ -86,8 +74,7 @@ test "a maze that's piped in isn't overwritten" with scenarios {
 test "a maze with a boardwalk is never overwritten" with scenarios {
   with_tool(() => {
     write_file("other.txt", "S0G\n")
-    expect run_command("--out other.txt", input: "S.G\n")
-      == CommandResult { exit_code: 2, stderr: "cornrace: --out would overwrite a maze\n" }
+    expect run_command("--out other.txt", input: "S.G\n") == refusal
     expect read_file("other.txt") == "S0G\n"
   })
 }
@@ -121,6 +108,20 @@ test "a lesson that begins with a picture is left alone" with scenarios {
     write_file("lesson.html", lesson)
     expect run_command("--out lesson.html {each("", "--trace")}", input: "S.#\n..G\n") == refusal
     expect read_file("lesson.html") == lesson
+  })
+}
+
+test "the maze's text is found deep inside an earlier key or picture" with scenarios {
+  with_tool(() => {
+    earlier = run_command(each("maze --trace", "maze")).stdout
+
+    // The maze lies across the end of a chunk, whichever power of two that is.
+    for power in 12..=20 {
+      lesson = earlier.first_bytes(4000).pad_end((1 << power) - 5) + muddy_maze + earlier
+      write_file("out", lesson)
+      expect run_command("maze --trace -o out") == refusal
+      expect read_file("out") == lesson
+    }
   })
 }
 

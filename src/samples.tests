@@ -75,17 +75,39 @@ pub fn hard_lessons() -> List<Lesson> {
 // Races whose results the owner gave, most of them with a tie that bites break.
 pub data Example { lesson: Lesson, summary: Text }
 
+pub const tied_race = Example {
+  lesson: Lesson { text: ".S\nG#\n", bites: 1 },
+  summary: """
+    Breadth-first: cost 2, 2 steps, 1 bite, after 4 ticks
+    Dijkstra:      cost 2, 2 steps, 0 bites, after 4 ticks
+    A*:            cost 2, 2 steps, 0 bites, after 3 ticks
+    They first disagree at tick 2: Breadth-first takes B2 with 1 bite, Dijkstra takes A1, A* takes A1.
+    """,
+}
+
+pub const farm_race = Example {
+  lesson: Lesson { text: farm, bites: 2 },
+  summary: """
+    Breadth-first: cost 30, 14 steps, 2 bites, after 114 ticks
+    Dijkstra:      cost 14, 14 steps, 2 bites, after 73 ticks
+    A*:            cost 14, 14 steps, 2 bites, after 29 ticks
+    They first disagree at tick 2: Breadth-first takes B3, Dijkstra takes A4, A* takes A2.
+    """,
+}
+
+pub const muddy_race = Example {
+  lesson: Lesson { text: "S9G\n.#.\n...\n", bites: 0 },
+  summary: """
+    Breadth-first: cost 10, 2 steps, 0 bites, after 4 ticks
+    Dijkstra:      cost 6, 6 steps, 0 bites, after 7 ticks
+    A*:            cost 6, 6 steps, 0 bites, after 7 ticks
+    They first disagree at tick 2: Breadth-first takes B1, Dijkstra takes A2, A* takes A2.
+    """,
+}
+
 pub fn examples() -> List<Example> {
   [
-    Example {
-      lesson: Lesson { text: ".S\nG#\n", bites: 1 },
-      summary: """
-        Breadth-first: cost 2, 2 steps, 1 bite, after 4 ticks
-        Dijkstra:      cost 2, 2 steps, 0 bites, after 4 ticks
-        A*:            cost 2, 2 steps, 0 bites, after 3 ticks
-        They first disagree at tick 2: Breadth-first takes B2 with 1 bite, Dijkstra takes A1, A* takes A1.
-        """,
-    },
+    tied_race,
     Example {
       lesson: Lesson { text: "S.#\n.#.\n..G\n", bites: 1 },
       summary: """
@@ -122,24 +144,8 @@ pub fn examples() -> List<Example> {
         They first disagree at tick 3: Breadth-first takes A2, Dijkstra takes A2, A* takes C1 with 1 bite.
         """,
     },
-    Example {
-      lesson: Lesson { text: farm, bites: 2 },
-      summary: """
-        Breadth-first: cost 30, 14 steps, 2 bites, after 114 ticks
-        Dijkstra:      cost 14, 14 steps, 2 bites, after 73 ticks
-        A*:            cost 14, 14 steps, 2 bites, after 29 ticks
-        They first disagree at tick 2: Breadth-first takes B3, Dijkstra takes A4, A* takes A2.
-        """,
-    },
-    Example {
-      lesson: Lesson { text: "S9G\n.#.\n...\n", bites: 0 },
-      summary: """
-        Breadth-first: cost 10, 2 steps, 0 bites, after 4 ticks
-        Dijkstra:      cost 6, 6 steps, 0 bites, after 7 ticks
-        A*:            cost 6, 6 steps, 0 bites, after 7 ticks
-        They first disagree at tick 2: Breadth-first takes B1, Dijkstra takes A2, A* takes A2.
-        """,
-    },
+    farm_race,
+    muddy_race,
     Example {
       lesson: Lesson { text: "S.#.#.\n.9#.#G\n", bites: 1 },
       summary: """

@@ -58,17 +58,10 @@ test "the whole key has each search's ticks in the lanes' order, and then the ro
 
     """
 
-  summary = """
-    Breadth-first: cost 2, 2 steps, 1 bite, after 4 ticks
-    Dijkstra:      cost 2, 2 steps, 0 bites, after 4 ticks
-    A*:            cost 2, 2 steps, 0 bites, after 3 ticks
-    They first disagree at tick 2: Breadth-first takes B2 with 1 bite, Dijkstra takes A1, A* takes A1.
-
-    """
-
   with_tool(() => {
-    write_file("maze", ".S\nG#\n")
-    expect run_command("maze --bites 1 --trace") == CommandResult { stdout: key, stderr: summary }
+    write_file("maze", samples.tied_race.lesson.text)
+    expect run_command("maze --bites 1 --trace")
+      == CommandResult { stdout: key, stderr: "{samples.tied_race.summary}\n" }
   })
 }
 
@@ -200,18 +193,10 @@ test "the key has the whole of a long list, in the middle of a race" with scenar
 
     """
 
-  summary = """
-    Breadth-first: cost 30, 14 steps, 2 bites, after 114 ticks
-    Dijkstra:      cost 14, 14 steps, 2 bites, after 73 ticks
-    A*:            cost 14, 14 steps, 2 bites, after 29 ticks
-    They first disagree at tick 2: Breadth-first takes B3, Dijkstra takes A4, A* takes A2.
-
-    """
-
   with_tool(() => {
     write_file("maze", samples.farm)
     expect run_command("maze --bites 2 --trace --at 29-30")
-      == CommandResult { stdout: key, stderr: summary }
+      == CommandResult { stdout: key, stderr: "{samples.farm_race.summary}\n" }
   })
 }
 
