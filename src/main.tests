@@ -45,6 +45,22 @@ test "the letter O isn't a boardwalk" with scenarios {
   })
 }
 
+test "blank lines, trailing spaces and a Windows editor's marks change nothing" with scenarios {
+  key = """
+    End
+      Breadth-first: A1, B1, C1
+      Dijkstra: A1, A2, B2, C2, C1
+      A*: A1, A2, B2, C2, C1
+
+    """
+
+  with_tool(() => {
+    ran = run_command("- --trace --at end-end", input: "\u{FEFF}\r\nS9G  \r\n\r\n...\r\n\r\n")
+    expect (ran.exit_code, ran.stdout) == (0, key)
+    expect ran.stderr.contains("Dijkstra:      cost 4, 4 steps, 0 bites, after 5 ticks")
+  })
+}
+
 test "a ruler of digits is a row" with scenarios {
   with_tool(() => {
     ran = run_command("--trace --at end", input: "0123\nS#.G\n.#..\n")

@@ -11,6 +11,18 @@ import ./samples
 const refusal = CommandResult { exit_code: 2, stderr: "cornrace: --out would overwrite a maze\n" }
 const empty_picture = "<svg xmlns=\"http://www.w3.org/2000/svg\"></svg>\n"
 
+// The files beside the maze and the output.
+fn other_files() -> List<List<u8>> {
+  var found = List<List<u8>>()
+  main_host().edit_disk(disk => {
+    for name, contents in disk.files {
+      if name is not "maze" | "out" { found.push(contents) }
+    }
+  })
+
+  found
+}
+
 // Saving.
 
 test "--out saves what would have been printed" with scenarios {
@@ -29,6 +41,21 @@ test "the key goes where the picture would" with scenarios {
       exit_code: 3,
       stderr: "cornrace: couldn't write the answer key: \"nowhere/key.txt\": no such file or folder\n",
     }
+  })
+}
+
+test "a run that fails says why, and writes no file" with scenarios {
+  (options, text, exit_code, message) = each(
+    ("--out race.svg", "S..\n\n.G\n", 1, "line 3: this row has 2 squares, but the first has 3"),
+    ("--out race.svg", "S.G\n.S.\n", 1, "line 2: there's already a start (S)"),
+    ("--at 3-2 --out race.svg", "S.G\n", 2, "--at"),
+    ("--tick 0s --out race.svg", "S.G\n", 2, "must be from 1ms to 1h"),
+    ("--trace --out nowhere/key.txt", "S.G\n", 3, "couldn't write the answer key"),
+  )
+  with_tool(() => {
+    ran = run_command(options, input: text)
+    expect (Int(ran.exit_code), ran.stdout) == (exit_code, "") and ran.stderr.contains(message)
+    expect other_files().is_empty()
   })
 }
 
@@ -162,18 +189,6 @@ test "a file is left alone if it has the maze's text in it, and only then, howev
 }
 
 // A maze that's saved during the run.
-
-// The files beside the maze and the output.
-fn other_files() -> List<List<u8>> {
-  var found = List<List<u8>>()
-  main_host().edit_disk(disk => {
-    for name, contents in disk.files {
-      if name is not "maze" | "out" { found.push(contents) }
-    }
-  })
-
-  found
-}
 
 test "a maze is left alone whenever it's saved, but for the instant before the rename"
     with scenarios {

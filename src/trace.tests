@@ -133,6 +133,46 @@ test "the key says why a neighbor didn't join, and which way was replaced" with 
   })
 }
 
+test "the key ends as unreachable when the bites run out, whatever the pace" with scenarios {
+  key = """
+    Tick 1, Breadth-first
+      waiting: A1 at 0
+      takes A1: nothing else is waiting
+      B1 with 1 bite at 1 joins
+    Tick 1, Dijkstra
+      waiting: A1 at 0
+      takes A1: nothing else is waiting
+      B1 with 1 bite at 1 joins
+    Tick 1, A*
+      waiting: A1 at 0 + 3 = 3
+      takes A1: nothing else is waiting
+      B1 with 1 bite at 1 + 2 = 3 joins
+    Tick 2, Breadth-first
+      waiting: B1 with 1 bite at 1
+      takes B1 with 1 bite: nothing else is waiting
+      C1 is corn, and no bite is left
+    Tick 2, Dijkstra
+      waiting: B1 with 1 bite at 1
+      takes B1 with 1 bite: nothing else is waiting
+      C1 is corn, and no bite is left
+    Tick 2, A*
+      waiting: B1 with 1 bite at 1 + 2 = 3
+      takes B1 with 1 bite: nothing else is waiting
+      C1 is corn, and no bite is left
+    End
+      Breadth-first: unreachable
+      Dijkstra: unreachable
+      A*: unreachable
+
+    """
+
+  with_tool(() => {
+    ran = run_command("-b 1 --trace --tick 1s --pause 0s", input: "S##G\n")
+    expect (ran.exit_code, ran.stdout) == (0, key)
+    expect ran.stderr.contains("The searches never disagree.")
+  })
+}
+
 test "at the paused tick, the key gives the pause's reasons" with scenarios {
   key = """
     Tick 2, Breadth-first
@@ -197,6 +237,46 @@ test "the key has the whole of a long list, in the middle of a race" with scenar
     write_file("maze", samples.farm)
     expect run_command("maze --bites 2 --trace --at 29-30")
       == CommandResult { stdout: key, stderr: "{samples.farm_race.summary}\n" }
+  })
+}
+
+test "with a boardwalk, A* counts only the steps that can't be free" with scenarios {
+  key = """
+    Tick 2, Breadth-first
+      waiting: B1 at 1, A2 at 1
+      takes B1 before A2: it joined the list first
+      C1 at 2 joins
+      B2 is corn, and no bite is left
+    Tick 2, Dijkstra
+      waiting: A2 at 0, B1 at 1
+      takes A2 before B1: 0 beats 1
+      B2 is corn, and no bite is left
+      A3 at 0 joins
+    Tick 2, A*
+      waiting: A2 at 0 + 1 = 1, B1 at 1 + 1 = 2
+      takes A2 before B1: 1 beats 2
+      B2 is corn, and no bite is left
+      A3 at 0 + 1 = 1 joins
+    Tick 3, Breadth-first
+      waiting: A2 at 1, C1 at 2
+      takes A2 before C1: it joined the list first
+      B2 is corn, and no bite is left
+      A3 at 2 joins
+    Tick 3, Dijkstra
+      waiting: A3 at 0, B1 at 1
+      takes A3 before B1: 0 beats 1
+      B3 at 0 joins
+    Tick 3, A*
+      waiting: A3 at 0 + 1 = 1, B1 at 1 + 1 = 2
+      takes A3 before B1: 1 beats 2
+      B3 at 0 + 1 = 1 joins
+
+    """
+
+  with_tool(() => {
+    ran = run_command("--trace --at 02-03", input: "S..G\n0##0\n0000\n")
+    expect (ran.exit_code, ran.stdout) == (0, key)
+    expect ran.stderr.contains("A*:            cost 1, 7 steps, 0 bites, after 8 ticks")
   })
 }
 
