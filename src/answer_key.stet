@@ -5,6 +5,10 @@ import ./race { Lane, Race }
 import ./search { Attempt, Entry, Method, Place }
 import ./wording
 
+// How a key with any ticks begins. overwrite.stet knows an earlier one by this, and doesn't read it
+// whole.
+pub const beginning = "Tick "
+
 // The race has to have been run with a bookmark at the span's first tick. The searches go on again
 // from there, since a race records too little of each tick to explain it.
 pub fn write<E>(race: Race, span: Span, put: fn(Str) fails E) {

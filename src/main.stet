@@ -1,14 +1,15 @@
-// The command line: everything that reads or writes is here.
+// The command: its options, its steps and its exit codes.
 import cli
 import file_changes { Writer }
-import file_details
 import io
 import system
 import ./answer_key
-import ./maze
-import ./moments { Pick }
+import ./maze { Maze }
+import ./moments { Pick, Span }
+import ./output { Output }
+import ./overwrite { refuse_to_overwrite }
 import ./picture
-import ./race
+import ./race { Race }
 import ./timeline { PauseTime, TickTime }
 import ./wording
 
@@ -30,6 +31,67 @@ Options is cli.Cli {
   maze as "MAZE", bites as "-b --bites N", out as "-o --out FILE", at as "--at WHEN"
 }
 
+type PastTheEnd { last_tick: Int }
+
+fn main() -> u8 {
+  claim io.save_or_print.calls.size <= 1 and file_changes.save_by_writer.calls.size <= 1
+  claim before io.save_or_print(_, _) { not file_changes.save_by_writer returned _ }
+
+  options = cli.read<Options>("cornrace") catch e { return cli.report(e) }
+  run(options) catch e {
+    return match e {
+      io.Error(unreadable_maze) => report(2, "{unreadable_maze}")
+      maze.Mistake(mistake) => report(1, mistake.message())
+      PastTheEnd(it) => report(2, "--at goes past the race's last tick, which is {it.last_tick}")
+      overwrite.Refusal(refusal) => report(2, refusal.message)
+      output.WriteFailure(failure) => report(3, failure.message)
+    }
+  }
+
+  0
+}
+
+fn report(exit_code: u8, message: Str) -> u8 {
+  io.report(exit_code, "cornrace: {system.unquoted_line(message)}")
+}
+
+fn run(options: Options) {
+  text = io.reader_or_stdin(options.maze?.path()).read_all()
+  field = maze.parse(text)
+  finished = if options.trace {
+    write_answer_key(options, field, text)
+  } else {
+    write_picture(options, field, text)
+  }
+
+  io.print_error(wording.summary(finished))
+}
+
+fn write_picture(options: Options, field: Maze, text: [u8]) -> Race {
+  out = Output("picture", options.out?.path(), text)
+  finished = race.run(field, options.bites)
+  span = picked_span(options.at, finished)
+  out.write(add => {
+    picture.draw(finished, span, options.tick, options.pause, piece => add(piece.text()))
+  })
+
+  finished
+}
+
+fn write_answer_key(options: Options, field: Maze, text: [u8]) -> Race {
+  out = Output("answer key", options.out?.path(), text)
+  finished = race.run(field, options.bites, bookmark_tick: options.at.first_tick())
+  span = picked_span(options.at, finished)
+  out.write(add => answer_key.write(finished, span, piece => add(piece)))
+  finished
+}
+
+fn picked_span(at: Pick, finished: Race) -> Span {
+  at.in_race(finished.last_tick()) else fail PastTheEnd { last_tick: finished.last_tick() }
+}
+
+// The claims below cover the whole program, which is why they're here and not in output.stet.
+
 // A file is written only by saving, and only after its path has passed the check.
 claim before io.save_or_print(path, _) { refuse_to_overwrite(out: path) returned _ }
 claim before file_changes.save_by_writer(path, _, _) { refuse_to_overwrite(out: path) returned _ }
@@ -44,150 +106,3 @@ claim never uses files except [
   Writer.add,
   Writer.sync,
 ]
-
-type Failure { exit_code: u8, message: Text }
-
-// A pipe hides which file fed it, so this goes by what the output's file holds.
-fn refuse_to_overwrite(given: [u8], out: Path?, product: Str) {
-  path: Path = out else "/dev/stdout"
-  is_at_risk = holds_a_maze_now(path, given) catch e { fail write_failure(e, product) }
-  if is_at_risk {
-    culprit = if out is none { "printing" } else { "--out" }
-    fail Failure { exit_code: 2, message: "{culprit} would overwrite a maze" }
-  }
-}
-
-// A large file takes a while to read, so it's read again if it changes meanwhile.
-fn holds_a_maze_now(path: Path, given: [u8]) -> Bool {
-  loop {
-    existing = io.stat(path) else return false
-    if existing.kind != :file or existing.size == 0 { return false }
-
-    is_at_risk = holds_a_maze(path, given) catch e {
-      if io.stat(path) == existing { fail e }
-      continue
-    }
-
-    if is_at_risk or io.stat(path) == existing { return is_at_risk }
-  }
-}
-
-// Whether the file is a maze, or has the given one among other text, such as a title.
-fn holds_a_maze(path: Path, given: [u8]) -> Bool {
-  // An earlier picture or answer key may be too large to read whole, and no maze begins as they do.
-  file = io.open(path)
-  if file.read_exact(0, 5) is some(start) and (start == "<svg ".bytes or start == "Tick ".bytes) {
-    return file_contains(file, maze.bare_text(given))
-  }
-
-  contents = file.read_all()
-  _ = maze.parse(contents) catch _ { return contents.contains(maze.bare_text(given)) }
-  true
-}
-
-fn file_contains(file: io.File, wanted: [u8]) -> Bool {
-  var recent = List<u8>(), is_found = false
-  file.read_with(chunk => {
-    // What's wanted may have begun in an earlier chunk.
-    recent = concat([recent.last_items(wanted.size), chunk])
-    if recent.contains(wanted) { is_found = true }
-  })
-
-  is_found
-}
-
-fn write_failure(e: io.Error, product: Str) -> Failure {
-  Failure { exit_code: 3, message: "couldn't write the {product}: {e}" }
-}
-
-// Replaces the file, unless it has become a maze by the time that the output is on the disk.
-// Returns false for what can't be replaced, such as a pipe, a terminal or a standard stream.
-fn replace_file(
-  given: [u8],
-  path: Path,
-  product: Str,
-  fill: fn(fn([u8]) fails io.Error) fails io.Error,
-) -> Bool {
-  if is_link_to_a_stream(path) { return false }
-
-  var has_begun = false
-  file_changes.save_by_writer(path, (edit writer) => {
-    claim if succeeds { Writer.sync returned _ }
-    claim if succeeds {
-      after Writer.sync returned _ { refuse_to_overwrite(out: path) returned _ }
-    }
-
-    has_begun = true
-    fill(piece => writer.add(piece))
-    writer.sync()  // This can take seconds, so it mustn't come between the check and the rename.
-    refuse_to_overwrite(given, path, product)
-  }) catch io.Error(e) {
-    if has_begun or e.reason is not :invalid | :not_file | :denied { fail e }
-    return false
-  }
-
-  true
-}
-
-// A save would refuse one too, but with a warning. What can't be read as a link is left to the
-// save.
-fn is_link_to_a_stream(path: Path) -> Bool {
-  target = file_details.link_target(path) catch _ { return false }
-  target.starts_with("/dev/std") or target.starts_with("/dev/fd/")
-}
-
-fn write_output(
-  given: [u8],
-  out: Path?,
-  product: Str,
-  fill: fn(fn([u8]) fails io.Error) fails io.Error,
-) {
-  if out is some(path) and replace_file(given, path, product, fill) { return }
-
-  // What's printed can't be taken back, so this is the last chance to check.
-  refuse_to_overwrite(given, out, product)
-  io.save_or_print(out, fill)
-}
-
-fn run(options: Options) {
-  text = io.reader_or_stdin(options.maze?.path()).read_all() catch e {
-    fail Failure { exit_code: 2, message: "{e}" }
-  }
-
-  field = maze.parse(text) catch mistake {
-    fail Failure { exit_code: 1, message: mistake.message() }
-  }
-
-  product = if options.trace { "answer key" } else { "picture" }
-  refuse_to_overwrite(text, options.out?.path(), product)
-  bookmark_tick = if options.trace { options.at.first_tick() } else { none }
-  finished = race.run(field, options.bites, bookmark_tick)
-  span = options.at.in_race(finished.last_tick()) else fail Failure {
-    exit_code: 2,
-    message: "--at goes past the race's last tick, which is {finished.last_tick()}",
-  }
-
-  write_output(text, options.out?.path(), product, add => {
-    if options.trace {
-      answer_key.write(finished, span, piece => add(piece))
-    } else {
-      picture.draw(finished, span, options.tick, options.pause, piece => add(piece.text()))
-    }
-  }) catch io.Error(e) {
-    fail write_failure(e, product)
-  }
-
-  io.print_error(wording.summary(finished))
-}
-
-fn main() -> u8 {
-  claim io.save_or_print.calls.size <= 1 and file_changes.save_by_writer.calls.size <= 1
-  claim before io.save_or_print(_, _) { not file_changes.save_by_writer returned _ }
-
-  options = cli.read<Options>("cornrace") catch e { return cli.report(e) }
-  run(options) catch failure {
-    return io.report(failure.exit_code, "cornrace: {system.unquoted_line(failure.message)}")
-  }
-
-  0
-}

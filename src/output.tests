@@ -5,7 +5,9 @@ import sim
 import server/scenarios {
   CommandResult, main_host, read_file, read_file_bytes, run_command, write_file,
 }
+import ./answer_key
 import ./main { muddy_maze, muddy_summary, with_tool }
+import ./picture
 import ./samples
 
 const refusal = CommandResult { exit_code: 2, stderr: "cornrace: --out would overwrite a maze\n" }
@@ -71,6 +73,15 @@ test "an earlier picture or key is replaced, even one of the same maze" with sce
         == CommandResult { stderr: printed.stderr }
       expect read_file("out") == printed.stdout
     }
+  })
+}
+
+// Otherwise a large one would be read whole before it's replaced.
+test "a picture and a key begin as the check for a maze expects" with scenarios {
+  at = each("1-end", "2")
+  with_tool(() => {
+    expect run_command("maze --at {at}").stdout.starts_with(picture.beginning)
+    expect run_command("maze --at {at} --trace").stdout.starts_with(answer_key.beginning)
   })
 }
 
@@ -170,9 +181,9 @@ test "a file is left alone if it has the maze's text in it, and only then, howev
   options = "--out out --at 1 {each("", "--trace")}"
   with_tool(() => {
     // The program's own outputs are among the beginnings, whole and cut short.
-    picture = run_command("--at 1", input: text).stdout
+    still = run_command("--at 1", input: text).stdout
     key = run_command("--trace", input: text).stdout
-    for start in [picture.bytes, key.bytes, text.bytes[1..], noise] {
+    for start in [still.bytes, key.bytes, text.bytes[1..], noise] {
       before = start.first_items([rng.below(9), start.size][rng.below(2)])
       lesson = concat([before, text, noise])
       write_file("out", lesson)

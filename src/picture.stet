@@ -14,6 +14,9 @@ import ./search { Entry, Place }
 import ./timeline { PauseTime, TickTime, Timeline }
 import ./wording
 
+// How every picture begins. overwrite.stet knows an earlier one by this, and doesn't read it whole.
+pub const beginning = "<svg "
+
 pub fn draw<E>(
   race: Race,
   span: Span,

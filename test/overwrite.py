@@ -43,6 +43,7 @@ ELSEWHERE = [
     ("-o /dev/fd/1 > out", None, PICTURE),
     ("-o /dev/fd/4 4> out", None, PICTURE),
     ("-o /dev/fd/4 4>&1 | cat > out", None, PICTURE),
+    ("-o /proc/self/fd/1 > out", None, PICTURE),
     ("-o /dev/null", None, None),
     ("| cat > out", None, PICTURE),
     ("-o out", KEY, PICTURE),
