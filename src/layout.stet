@@ -1,7 +1,6 @@
 // Where things go in the picture, in pixels. Each search has a lane across it, with a map for each
 // layer on the left and the waiting list on the right.
-import sha256
-import ./maze { Maze, Square }
+import ./maze { Square }
 import ./race { Race }
 import ./search { Place }
 
@@ -21,8 +20,7 @@ pub data Point { x: Int, y: Int }
 
 pub type Layout {
   pub readonly layer_count: Int,
-  pub readonly cell: Int,       // The side of a square.
-  pub readonly id_suffix: Int,  // Ends each sprite's id.
+  pub readonly cell: Int,  // The side of a square.
   maps_across: Int,
   map_width: Int,
   map_height: Int,
@@ -38,18 +36,10 @@ pub fn Layout.new(race: Race) -> Layout {
   Layout {
     layer_count,
     cell,
-    id_suffix: id_suffix(race.maze, cell),
     maps_across,
     map_width: map_left_space + max(cell * race.maze.width(), 72),
     map_height: map_top_space + cell * race.maze.height(),
   }
-}
-
-// Pictures that are pasted into one page share its ids. This is a digest of all that the sprites
-// depend on, so two of them have the same id only if they look the same.
-fn id_suffix(maze: Maze, cell: Int) -> Int {
-  digest = sha256.sha256("{cell} {maze.ground_as_text()}")
-  Int((digest.be64(0) else panic("a digest has 32 bytes")) >> 1)
 }
 
 pub fn Layout.lane_width(self) -> Int {

@@ -3,14 +3,15 @@
 import markup
 import ./art
 import ./layout { Layout, margin }
-import ./maps
-import ./maze { Maze }
+import ./legend
+import ./maps { Maps }
 import ./moments { Span, Tick }
 import ./panel
 import ./pause
 import ./player
 import ./race { Lane, Race }
 import ./search { Entry, Place }
+import ./sprites { Sheet }
 import ./timeline { PauseTime, TickTime, Timeline }
 import ./wording
 
@@ -25,6 +26,7 @@ pub fn draw<E>(
   put: fn(Html) fails E,
 ) {
   layout = Layout(race)
+  maps = Maps { maze: race.maze, layout, sheet: Sheet(race.maze, layout.cell) }
   timeline = Timeline { tick_time, pause_time, paused_tick: race.first_disagreement(), span }
   (width, height) = (layout.width(), layout.height(race.lanes.size))
   put("""
@@ -32,11 +34,11 @@ pub fn draw<E>(
     <title>Searches race through corn</title>
     <desc>{wording.summary(race)}</desc>
     {art.styles}<defs>
-    {art.sprites(layout, race.maze.has_boardwalk())}{maps.maze_sprites(race.maze, layout)}</defs>
+    {maps.sheet.define_squares()}{maps.define_maze()}</defs>
     {player.opening(timeline)}<rect width="{width}" height="{height}" fill="#f3eedf"/>
     <text x="{margin}" y="34" class="title">Searches race through corn</text>
     <text x="356" y="34" class="note">Each cow is allowed {wording.bites(race.bites_allowed)}.</text>
-    {art.legend(layout, race.maze.has_boardwalk())}
+    {legend.draw(maps.sheet)}
 
     """)
 
@@ -46,13 +48,13 @@ pub fn draw<E>(
       <g id="{lane.method.name}" transform="translate({margin} {layout.lane_top(index)})">
 
       """)
-    player.in_batches(put, add => draw_lane(lane, race, layout, timeline, add))
+    player.in_batches(put, add => draw_lane(lane, race, maps, timeline, add))
     if timeline.paused_tick is some(tick) {
       put(timeline.during(tick, () => pause.reason(race, lane, tick, layout)))
     }
 
     // These come after all that can stray outside a map.
-    put(maps.labels(layout))
+    put(maps.labels())
     draw_panel(lane, race, layout, timeline, put)
     put("</g>\n")
   }
@@ -83,72 +85,61 @@ fn draw_clock<E>(race: Race, layout: Layout, timeline: Timeline, put: fn(Html) f
   )
 }
 
-fn draw_lane<E>(lane: Lane, race: Race, layout: Layout, timeline: Timeline, put: fn(Html) fails E) {
+fn draw_lane<E>(lane: Lane, race: Race, maps: Maps, timeline: Timeline, put: fn(Html) fails E) {
+  layout = maps.layout
   put("""
     <rect width="{layout.lane_width()}" height="{layout.lane_height()}" rx="10" fill="#fff"/>
     <text x="{margin}" y="26"><tspan class="name">{lane.method.title}</tspan><tspan dx="10" class="note">{wording.rule(lane.method, race.maze.has_boardwalk())}</tspan></text>
-    {maps.in_each_layer(:field, layout)}
+    {maps.in_each_layer(:field)}
     """)
 
   for index, turn in lane.turns {
     came_from = turn.taken.came_from.map(earlier => lane.turns[earlier].taken.place)
-    put(
-      timeline.onward(index + 1, () => maps.trodden(turn.taken.place, came_from, race.maze, layout))
-    )
+    put(timeline.onward(index + 1, () => maps.trodden(turn.taken.place, came_from)))
   }
 
   // The route and the pause's ring go under the ground's costs, the start and the waiting squares,
   // so that they can't hide what those say.
   finish = lane.turns.size + 1
-  if lane.route is some(found) {
-    put(timeline.onward(finish, () => maps.route(found, race.maze, layout)))
-  }
+  if lane.route is some(found) { put(timeline.onward(finish, () => maps.route(found))) }
 
   if timeline.paused_tick is some(tick) {
     put(timeline.during(tick, () => pause.ring(lane, tick, layout)))
   }
 
-  put("{maps.landmarks(race.maze, layout)}\n")
-  draw_frontier(lane, race.maze, layout, timeline, put)
-  put(maps.in_each_layer(:costs, layout))
+  put("{maps.landmarks()}\n")
+  draw_frontier(lane, maps, timeline, put)
+  put(maps.in_each_layer(:costs))
   for index, turn in lane.turns {
-    put(timeline.during(index + 1, () => art.sprite(:cow, layout.corner(turn.taken.place), layout)))
+    put(timeline.during(index + 1, () => maps.sprite(:cow, turn.taken.place)))
   }
 
   if lane.route is not none {
     arrival = lane.turns[lane.turns.size - 1].taken.place
-    put(timeline.onward(finish, () => art.sprite(:cow, layout.corner(arrival), layout)))
+    put(timeline.onward(finish, () => maps.sprite(:cow, arrival)))
   }
 }
 
 // A tick shows the moment of choice, so a square appears at the tick after the one that found it.
 // It stays until it's taken, or until a shorter way to it takes its place.
-fn draw_frontier<E>(
-  lane: Lane,
-  maze: Maze,
-  layout: Layout,
-  timeline: Timeline,
-  put: fn(Html) fails E,
-) {
+fn draw_frontier<E>(lane: Lane, maps: Maps, timeline: Timeline, put: fn(Html) fails E) {
   var showing = Map<Place, (Entry, Tick)>()
   for index, turn in lane.turns {
     tick = index + 1
     if showing.swap_remove(turn.taken.place) is some((entry, since)) and since < tick {
-      put(timeline.between(since, tick, () => maps.waiting(entry, maze, layout)))
+      put(timeline.between(since, tick, () => maps.waiting(entry)))
     }
 
     for joined in turn.joined {
       if showing.get(joined.place) is some((entry, since)) {
-        put(timeline.between(since, tick + 1, () => maps.waiting(entry, maze, layout)))
+        put(timeline.between(since, tick + 1, () => maps.waiting(entry)))
       }
 
       showing[joined.place] = (joined, tick + 1)
     }
   }
 
-  for _, (entry, since) in showing {
-    put(timeline.onward(since, () => maps.waiting(entry, maze, layout)))
-  }
+  for _, (entry, since) in showing { put(timeline.onward(since, () => maps.waiting(entry))) }
 }
 
 fn draw_panel<E>(
