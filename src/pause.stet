@@ -4,7 +4,7 @@ import ./layout { Layout, margin }
 import ./race { Lane, Race }
 import ./wording
 
-// This covers the key.
+// This covers the legend.
 pub fn banner(race: Race, layout: Layout) -> Html {
   """
     <rect x="{margin}" y="45" width="{layout.lane_width()}" height="59" rx="8" fill="#ffd43b"/><path d="M34 66v17m9 0v-17" stroke="#33302a" stroke-width="5"/><text x="58" y="80" class="banner">Paused. {wording.disagreement(race)}</text>

@@ -28,7 +28,7 @@ test "an unreachable goal has no route, and says so" {
   all = drawn(Lesson { text: "S#.#G", bites: 1 })
   expect texts(all, "outcome") == ["Unreachable", "Unreachable", "Unreachable"]
 
-  // The only one is the key's sample, which is in no lane.
+  // The only one is the legend's sample, which is in no lane.
   expect svg.of_kind(all, "route").map(line => line.part) == [""]
 }
 
@@ -54,23 +54,23 @@ test "A*'s rule allows for a boardwalk if there is one" {
     == "A*|takes the lowest cost so far + steps left that no boardwalk could make free"
 }
 
-// Each entry of the key, as its icons and then its words.
-fn key_of(text: Str) -> List<Text> {
+// Each entry of the legend, as its icons and then its words.
+fn legend_of(text: Str) -> List<Text> {
   header = in_part(drawn(Lesson { text, bites: 0 }), "")
-  var key = List<Text>(), icons = ""
+  var legend = List<Text>(), icons = ""
   for shape in header {
     if shape.kind.starts_with("#") or shape.kind is "route" | "hop" { icons += "{shape.kind} " }
     if not icons.is_empty() and not shape.text.is_empty() {
-      key.push(icons + shape.text)
+      legend.push(icons + shape.text)
       icons = ""
     }
   }
 
-  key
+  legend
 }
 
-test "the key puts the right words after each sprite and line" {
-  expect key_of("SG") == [
+test "the legend puts the right words after each sprite and line" {
+  expect legend_of("SG") == [
     "#mud5 #cost5 mud: costs its number",
     "#corn corn: costs 1 and a bite",
     "#eaten eaten corn",
@@ -84,13 +84,13 @@ test "the key puts the right words after each sprite and line" {
   ]
 }
 
-test "the key explains a boardwalk if there is one, even out of reach" {
-  var expected = key_of("SG")
+test "the legend explains a boardwalk if there is one, even out of reach" {
+  var expected = legend_of("SG")
   expected.insert(8, "#boardwalk #cost0 boardwalk: costs nothing")
-  expect key_of(each("S0G", "SG#0")) == expected
+  expect legend_of(each("S0G", "SG#0")) == expected
 }
 
-test "the key fits above the lanes in the narrowest picture, and the pause's banner covers it" {
+test "the legend fits above the lanes in the narrowest picture, and the pause's banner covers it" {
   (text, entry_count) = each(("G.S..", 10), ("G.S.0", 11))
   all = drawn(Lesson { text, bites: 0 })
   header = in_part(all, "")
