@@ -2,7 +2,7 @@
 import ./maze { Maze }
 import ./moments { Span }
 import ./race { Lane, Race }
-import ./search { Attempt, Entry, Method, Place }
+import ./search { Attempt, Entry, Method }
 import ./wording
 
 // How a key with any ticks begins. overwrite.stet knows an earlier one by this, and doesn't read it
@@ -64,12 +64,5 @@ fn verdict(attempt: Attempt, method: Method) -> Text {
 
 fn route(lane: Lane, maze: Maze) -> Text {
   found = lane.route else return "unreachable"
-  var place = Place { square: maze.start, bites: 0 }, text = wording.place(place)
-  for square in found.steps {
-    place.square = square
-    if maze.ground(square) == :corn { place.bites += 1 }
-    text.add(", {wording.place(place)}")
-  }
-
-  text
+  found.places(maze).map(wording.place).join(", ")
 }

@@ -3,6 +3,7 @@ import random
 import ./model { Run, Try, Way, name_of, rank }
 import ./moments { Pick }
 import ./samples { Lesson, hard_lessons, random_lesson }
+import ./search { Place }
 
 fn key_of(lesson: Lesson, at: Str) -> Text {
   pick = Pick.read(at) else panic("that's a stretch")

@@ -116,15 +116,14 @@ pub fn Maps.waiting(self, entry: Entry) -> Html {
 // At each bite, the line stops at the corn, and a dotted arc leads to that square in the next
 // layer.
 pub fn Maps.route(self, found: Route) -> Html {
-  var place = Place { square: @maze.start, bites: 0 }, eaten = List<Html>(), hops = ""
-  start = @layout.center(place)
-  var line = "M{start.x} {start.y}"
-  for square in found.steps {
-    place.square = square
-    to = @layout.center(place)
+  places = found.places(@maze)
+  start = @layout.center(places[0])
+  var line = "M{start.x} {start.y}", hops = "", eaten = List<Html>()
+  for index in 1..places.size {
+    (layer, place) = (places[index - 1].bites, places[index])
+    to = @layout.center(Place { ..place, bites: layer })
     line.add("L{to.x} {to.y}")
-    if @maze.ground(square) == :corn {
-      place.bites += 1
+    if place.bites > layer {
       landing = @layout.center(place)
       eaten.push(@sprite(:eaten, place))
       line.add("M{landing.x} {landing.y}")

@@ -44,6 +44,18 @@ pub data Route {
   bites: Int,
 }
 
+// Each square of the route in its layer, beginning with the start.
+pub fn Route.places(self, maze: Maze) -> List<Place> {
+  var place = Place { square: maze.start, bites: 0 }, places: List<Place> = [place]
+  for square in @steps {
+    place.square = square
+    if maze.ground(square) == :corn { place.bites += 1 }
+    places.push(place)
+  }
+
+  places
+}
+
 pub type Search {
   pub readonly maze: Maze,
   pub readonly method: Method,

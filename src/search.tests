@@ -38,6 +38,13 @@ test "a cow saves her bite for the wall that she can't walk around" {
   expect solve("S#.#G\n...##", each(Method.all), 1) == "A2 B2 C2 C1 D1 E1, cost 6, bites 1"
 }
 
+test "a route's corn square is in the layer that counts its bite" {
+  field = maze.parse("S#.#G")
+  route = finish(field, :dijkstra, 2).route() else panic("two bites are enough")
+  expect route.places(field).map(place => (place.square.name(), place.bites))
+    == [("A1", 0), ("B1", 1), ("C1", 1), ("D1", 2), ("E1", 2)]
+}
+
 test "only breadth-first eats a wall that she could walk around at the same cost" {
   expect solve(".S\nG#", :breadth_first, 1) == "B2 A2, cost 2, bites 1"
   expect solve(".S\nG#", each(:dijkstra, :a_star), 1) == "A1 A2, cost 2, bites 0"
