@@ -13,14 +13,14 @@ pub const beginning = "Tick "
 // from there, since a race records too little of each tick to explain it.
 pub fn write<E>(race: Race, span: Span, put: fn(Str) fails E) {
   require race.lanes.all(lane => {
-    span.first > lane.turns.size or lane.bookmark?.taken.size == span.first - 1
+    lane.has_finished_by(span.first) or lane.bookmark?.taken.size == span.first - 1
   })
 
   var searches = race.lanes.map(lane => lane.bookmark)
   paused_tick = race.first_disagreement()
   for tick in span.first..=span.last {
     for index, lane in race.lanes {
-      if tick > lane.turns.size { continue }
+      if lane.has_finished_by(tick) { continue }
       edit search = searches[index] else panic("a search that's unfinished has a bookmark")
       choice = if tick == paused_tick {
         wording.reason(race, lane, tick)
@@ -34,7 +34,7 @@ pub fn write<E>(race: Race, span: Span, put: fn(Str) fails E) {
     }
   }
 
-  if span.last > race.last_tick() {
+  if span.last >= race.finish_tick() {
     put("End\n")
     for lane in race.lanes { put("  {lane.method.title}: {route(lane, race.maze)}\n") }
   }

@@ -1,6 +1,7 @@
 // What's added to the picture while it's paused at the first disagreement.
 import markup
 import ./layout { Layout, margin }
+import ./moments { Tick }
 import ./race { Lane, Race }
 import ./wording
 
@@ -12,15 +13,15 @@ pub fn banner(race: Race, layout: Layout) -> Html {
 }
 
 // Goes around a lane's cow, and reaches into the squares beside hers.
-pub fn ring(lane: Lane, tick: Int, layout: Layout) -> Html {
-  at = layout.center(lane.turns[tick - 1].taken.place)
+pub fn ring(lane: Lane, tick: Tick, layout: Layout) -> Html {
+  at = layout.center(lane.turn_at(tick).taken.place)
   """
     <circle cx="{at.x}" cy="{at.y}" r="{layout.cell * 5 / 8 + 6}" fill="none" stroke="#ffd43b" stroke-width="7"/>
     """
 }
 
 // The reason for a cow's choice, beside her lane's title.
-pub fn reason(race: Race, lane: Lane, tick: Int, layout: Layout) -> Html {
+pub fn reason(race: Race, lane: Lane, tick: Tick, layout: Layout) -> Html {
   right = layout.lane_width() - margin
   """
     <rect x="{right - 540}" y="7" width="540" height="26" rx="8" fill="#ffd43b"/><text x='{right - 10}' y='25' class='reason'>{wording.reason(race, lane, tick)}</text>

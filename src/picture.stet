@@ -79,7 +79,7 @@ fn draw_clock<E>(race: Race, layout: Layout, timeline: Timeline, put: fn(Html) f
 
   put(
     timeline.onward(
-      race.last_tick() + 1,
+      race.finish_tick(),
       () => "<text x='{right}' y='34' class='clock'>Finished</text>",
     )
   )
@@ -100,8 +100,9 @@ fn draw_lane<E>(lane: Lane, race: Race, maps: Maps, timeline: Timeline, put: fn(
 
   // The route and the pause's ring go under the ground's costs, the start and the waiting squares,
   // so that they can't hide what those say.
-  finish = lane.turns.size + 1
-  if lane.route is some(found) { put(timeline.onward(finish, () => maps.route(found))) }
+  if lane.route is some(found) {
+    put(timeline.onward(lane.finish_tick(), () => maps.route(found)))
+  }
 
   if timeline.paused_tick is some(tick) {
     put(timeline.during(tick, () => pause.ring(lane, tick, layout)))
@@ -116,7 +117,7 @@ fn draw_lane<E>(lane: Lane, race: Race, maps: Maps, timeline: Timeline, put: fn(
 
   if lane.route is not none {
     arrival = lane.turns[lane.turns.size - 1].taken.place
-    put(timeline.onward(finish, () => maps.sprite(:cow, arrival)))
+    put(timeline.onward(lane.finish_tick(), () => maps.sprite(:cow, arrival)))
   }
 }
 
@@ -151,13 +152,13 @@ fn draw_panel<E>(
 ) {
   corner = layout.list_corner()
   put("<g transform='translate({corner.x} {corner.y})'>\n")
-  put(timeline.between(1, lane.turns.size + 1, () => panel.headings(lane.method)))
+  put(timeline.between(1, lane.finish_tick(), () => panel.headings(lane.method)))
   player.in_batches(put, add => {
     for index, turn in lane.turns {
       add(timeline.during(index + 1, () => panel.waiting_list(turn, index, lane.method)))
     }
   })
 
-  put(timeline.onward(lane.turns.size + 1, () => panel.result(lane, race.bites_allowed)))
+  put(timeline.onward(lane.finish_tick(), () => panel.result(lane, race.bites_allowed)))
   put("</g>")
 }

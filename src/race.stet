@@ -1,5 +1,6 @@
 // The three searches side by side, recorded tick by tick.
 import ./maze { Maze, Square }
+import ./moments { Tick }
 import ./rules { is_route }
 import ./search {
   Entry, Method, Place, Route, Search, is_best, is_honest, is_worth_its_bites,
@@ -57,7 +58,7 @@ spec fn stops_at_the_goal(maze: Maze, lane: Lane) -> Bool {
     and every i in 0..lane.turns.size - 1 { lane.turns[i].taken.place.square != maze.goal }
 }
 
-fn run_lane(maze: Maze, method: Method, bites_allowed: Size, bookmark_tick: Int?) -> Lane {
+fn run_lane(maze: Maze, method: Method, bites_allowed: Size, bookmark_tick: Tick?) -> Lane {
   claim result.method == method and is_right(maze, bites_allowed, result)
   claim every turn in result.turns { takes_the_lowest(turn) }
   claim stops_at_the_goal(maze, result)
@@ -94,7 +95,7 @@ fn run_lane(maze: Maze, method: Method, bites_allowed: Size, bookmark_tick: Int?
   Lane { method, turns, route: search.route(), bookmark }
 }
 
-pub fn run(maze: Maze, bites_allowed: Size, bookmark_tick: Int? = none) -> Race {
+pub fn run(maze: Maze, bites_allowed: Size, bookmark_tick: Tick? = none) -> Race {
   claim identical(result.maze, maze) and result.bites_allowed == bites_allowed
   claim result.lanes.map(lane => lane.method) == [:breadth_first, :dijkstra, :a_star]
   claim every lane in result.lanes { is_right(maze, bites_allowed, lane) }
@@ -141,8 +142,24 @@ pub proof fn unreachable_means_no_route(maze: Maze, bites_allowed: Size) {
   }
 }
 
+// The tick after her last turn, when her result appears.
+pub fn Lane.finish_tick(self) -> Tick { @turns.size + 1 }
+
+pub fn Lane.has_finished_by(self, tick: Tick) -> Bool { tick >= @finish_tick() }
+
+pub fn Lane.turn_at(self, tick: Tick) -> read Turn {
+  require not @has_finished_by(tick)
+
+  @turns[tick - 1]
+}
+
 // Returns none at a tick where this search takes nothing.
-pub fn Lane.choice(self, tick: Int) -> Place? { @turns.get(tick - 1)?.taken.place }
+pub fn Lane.choice(self, tick: Tick) -> Place? {
+  if @has_finished_by(tick) { none } else { @turn_at(tick).taken.place }
+}
+
+// The tick after the last, which stands for the finished race.
+pub fn Race.finish_tick(self) -> Tick { @last_tick() + 1 }
 
 pub fn Race.last_tick(self) -> Size {
   claim every lane in @lanes { lane.turns.size <= result }
@@ -186,7 +203,7 @@ pub spec fn agree_at(lanes: [Lane], tick: Int) -> Bool {
 
 // Returns the first tick at which the searches don't all take the same square in the same layer.
 // Until then they find the same squares too, so none has finished, and each has a choice to make.
-pub fn Race.first_disagreement(self) -> Int? {
+pub fn Race.first_disagreement(self) -> Tick? {
   claim if result is some(first) {
     not agree_at(@lanes, first) and every tick in 1..first { agree_at(@lanes, tick) }
   } else {

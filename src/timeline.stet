@@ -8,8 +8,8 @@ pub type PauseTime = Duration where 0ms <= it <= 1h, "must be from 0s to 1h"
 pub data Timeline {
   tick_time: TickTime,
   pause_time: PauseTime,
-  paused_tick: Int?,  // This tick lasts longer than the others, by pause_time.
-  span: Span,         // The moments that are shown.
+  paused_tick: Tick?,  // This tick lasts longer than the others, by pause_time.
+  span: Span,          // The moments that are shown.
 }
 
 pub fn Timeline.is_still(self) -> Bool { @span.first == @span.last }

@@ -1,4 +1,5 @@
 // How a race is put into words, in the picture and on the terminal.
+import ./moments { Tick }
 import ./race { Lane, Race }
 import ./search { Entry, Method, Place }
 
@@ -27,8 +28,8 @@ pub table rule(method: Method, has_boardwalk: Bool) -> Str {
 
 // Says why a search takes its square at the first disagreement. It's compared with another search's
 // choice if that's in view on its list, and otherwise with the next in line.
-pub fn reason(race: Race, lane: Lane, tick: Int) -> Text {
-  turn = lane.turns[tick - 1]
+pub fn reason(race: Race, lane: Lane, tick: Tick) -> Text {
+  turn = lane.turn_at(tick)
   others = turn.front[1..]
   rival = others.first_where(entry => race.lanes.any(other => other.choice(tick) == entry.place))
     else others.first()
@@ -63,7 +64,7 @@ fn outcome(lane: Lane) -> Text {
 pub fn disagreement(race: Race) -> Text {
   tick = race.first_disagreement() else return "The searches never disagree."
   choices = race.lanes.map(lane => {
-    "{lane.method.title} takes {place(lane.turns[tick - 1].taken.place)}"
+    "{lane.method.title} takes {place(lane.turn_at(tick).taken.place)}"
   })
 
   "They first disagree at tick {tick}: {choices.join(", ")}."
