@@ -1,6 +1,6 @@
 // Compares the key with one that's written from a plain search, as the pictures are.
 import random
-import ./model { Run, Try, Way, name_of, rank }
+import ./model { PlainRace, Run, Try, Way, name_of, rank }
 import ./moments { Pick }
 import ./samples { Lesson, hard_lessons, random_lesson }
 import ./search { Place }
@@ -66,19 +66,12 @@ fn plain_route(run: Run) -> Text {
 
 // The key's text for each moment.
 fn plain_key(lesson: Lesson) -> List<Text> {
-  runs = Method.all.map(method => model.run(lesson, method))
-  paused_tick = model.first_disagreement(runs)
-  last_tick = runs.map(run => run.lists.size).max() else panic("there are three")
-  var moments = List.filled(last_tick, Text("")), end = "End\n"
+  plain = PlainRace(lesson)
+  var moments = List.filled(plain.last_tick, Text("")), end = "End\n"
   for method in Method.all {
-    run = runs[Int(method)]
+    run = plain.runs[Int(method)]
     for tick in 1..=run.lists.size {
-      choices: List<Place> = if tick == paused_tick {
-        runs.map(other => other.lists[tick - 1][0].place)
-      } else {
-        []
-      }
-
+      choices: List<Place> = if tick == plain.paused_tick { plain.choices(tick) } else { [] }
       moments[tick - 1] += plain_block(run, method, tick, choices)
     }
 

@@ -1,19 +1,9 @@
 // Plays each race back a frame at a time, and compares what's in view with a plain search.
-import ./model { Run, Way, name_of, rank, reason }
+import ./model { PlainRace, Way, name_of, rank, reason }
 import ./samples { Lesson, hard_lessons, random_lesson }
 import ./search { Method, Place }
 import ./svg { Shape, frame, in_part, of_kind, texts }
-import ./viewer { LaneView, drawn }
-
-data Expected { lesson: Lesson, runs: List<Run>, paused_tick: Int? }
-
-fn Expected.start_of(self, tick: Int) -> Int {
-  (tick - 1) * 100 + if @paused_tick is some(paused) and paused < tick { 1000 } else { 0 }
-}
-
-fn Expected.choices(self, tick: Int) -> List<Place> {
-  @runs.map(run => run.lists[tick - 1][0].place)
-}
+import ./viewer { LaneView, drawn, start_of }
 
 fn list_lines(list: [Way], method: Method, tick: Int) -> List<Text> {
   var lines: List<Text> = [
@@ -81,13 +71,13 @@ fn expect_tracks(lane: LaneView, shown: [Shape], taken: [Way], lesson: Lesson) {
   expect of_kind(shown, "trail").flat_map(path => lane.strokes(path)) == trails
 }
 
-fn expect_lane(lane: LaneView, method: Method, expected: Expected) {
+fn expect_lane(lane: LaneView, method: Method, expected: PlainRace) {
   run = expected.runs[Int(method)]
   (taken, corner) = (run.lists.map(list => list[0]), svg.only(lane.shapes, "list"))
   expect svg.only(lane.shapes[..2], "text").text.starts_with("{method.title}|")
   for index, list in run.lists {
     tick = index + 1
-    shown = frame(lane.shapes, expected.start_of(tick))
+    shown = frame(lane.shapes, start_of(tick, expected.paused_tick))
     expect panel_lines(shown, corner) == list_lines(list, method, tick)
     expect lane.places(shown, "#cow") == [list[0].place] and of_kind(shown, "route").is_empty()
     expect_frontier(lane, shown, list[1..], expected.lesson)
@@ -102,7 +92,7 @@ fn expect_lane(lane: LaneView, method: Method, expected: Expected) {
     }
   }
 
-  last = frame(lane.shapes, expected.start_of(run.lists.size + 1))
+  last = frame(lane.shapes, start_of(run.lists.size + 1, expected.paused_tick))
   expect last == frame(lane.shapes, Int.max_value())
   expect panel_lines(last, corner) == lane.card()
   expect (lane.card()[0] == "Unreachable") == (run.arrival is none)
@@ -112,11 +102,10 @@ fn expect_lane(lane: LaneView, method: Method, expected: Expected) {
   expect_tracks(lane, last, taken, expected.lesson)
 }
 
-fn expect_one_clock(all: [Shape], expected: Expected) {
-  last_tick = expected.runs.map(run => run.lists.size).max() else panic("there are three")
-  header = in_part(all, "")
-  for tick in 1..=last_tick + 1 {
-    shown = frame(header, expected.start_of(tick))
+fn expect_one_clock(all: [Shape], expected: PlainRace) {
+  (header, last_tick) = (in_part(all, ""), expected.last_tick)
+  for tick in 1..=expected.end() {
+    shown = frame(header, start_of(tick, expected.paused_tick))
     expect texts(shown, "clock")
       == [if tick <= last_tick { "Tick {tick} of {last_tick}" } else { "Finished" }]
     if expected.paused_tick == tick {
@@ -129,17 +118,17 @@ fn expect_one_clock(all: [Shape], expected: Expected) {
   }
 
   // Nothing changes in the middle of a tick, so one frame of each stands for all of it.
-  starts = Set.of(List.filled_by(last_tick + 1, index => expected.start_of(index + 1)))
+  starts =
+    Set.of(List.filled_by(expected.end(), index => start_of(index + 1, expected.paused_tick)))
   for change in all.filter_map(shape => shape.change) {
     expect starts.has(change.begin) and starts.has(change.end) and change.begin < change.end
   }
 }
 
 fn expect_frames(lesson: Lesson) {
-  (all, runs) = (drawn(lesson), Method.all.map(method => model.run(lesson, method)))
-  expected = Expected { lesson, runs, paused_tick: model.first_disagreement(runs) }
-  layers =
-    Set.of(runs.flat_map(run => run.lists.flat_map(list => list.map(way => way.place.bites))))
+  (all, expected) = (drawn(lesson), PlainRace(lesson))
+  ways = expected.runs.flat_map(run => run.lists.flat_map(list => list))
+  layers = Set.of(ways.map(way => way.place.bites))
   expect_one_clock(all, expected)
   for method in Method.all {
     lane = LaneView(all, method)

@@ -30,7 +30,7 @@ pub data Run {
   arrival: Place?,
 }
 
-pub fn run(lesson: Lesson, method: Method) -> Run {
+fn run(lesson: Lesson, method: Method) -> Run {
   (start, goal) = (lesson.find('S'), lesson.find('G'))
   first = Way {
     place: Place { square: start, bites: 0 },
@@ -101,7 +101,24 @@ fn left(lesson: Lesson, method: Method, from: Square, goal: Square) -> Int {
   steps - free.size
 }
 
-pub fn first_disagreement(runs: [Run]) -> Int? {
+// The three searches side by side.
+pub data PlainRace { lesson: Lesson, runs: List<Run>, last_tick: Int, paused_tick: Int? }
+
+pub fn PlainRace.new(lesson: Lesson) -> PlainRace {
+  runs = Method.all.map(method => run(lesson, method))
+  last_tick = runs.map(it => it.lists.size).max() else panic("there are three")
+  PlainRace { lesson, runs, last_tick, paused_tick: first_disagreement(runs) }
+}
+
+// The tick that stands for the finished race.
+pub fn PlainRace.end(self) -> Int { @last_tick + 1 }
+
+// What each search takes, at a tick where none has finished.
+pub fn PlainRace.choices(self, tick: Int) -> List<Place> {
+  @runs.map(it => it.lists[tick - 1][0].place)
+}
+
+fn first_disagreement(runs: [Run]) -> Int? {
   for index, list in runs[0].lists {
     if runs.any(other => other.lists[index][0].place != list[0].place) { return index + 1 }
   }

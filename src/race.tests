@@ -1,4 +1,4 @@
-import ./model
+import ./model { PlainRace }
 import ./samples { FewBites, Lesson, Side, hard_lessons, random_lesson, random_maze }
 
 fn choices(lane: Lane) -> Text {
@@ -57,10 +57,10 @@ test "the searches have the same squares waiting until they disagree" (seed: u32
 
 fn expect_same_as_model(lesson: Lesson) {
   race = run(maze.parse(lesson.text), lesson.bites)
-  runs = Method.all.map(method => model.run(lesson, method))
-  expect race.first_disagreement() == model.first_disagreement(runs)
+  plain = PlainRace(lesson)
+  expect race.first_disagreement() == plain.paused_tick
   for index, lane in race.lanes {
-    lists = runs[index].lists
+    lists = plain.runs[index].lists
     expect lane.turns.map(turn => turn.waiting_count) == lists.map(list => list.size)
     for at, turn in lane.turns {
       expect turn.front.map(entry => (entry.place, entry.distance, entry.estimate))

@@ -1,11 +1,10 @@
 // Compares stills and stretches with the whole animation, which frames.tests checks by itself.
 import random
-import ./model
+import ./model { PlainRace }
 import ./moments { Pick }
 import ./samples { Lesson, random_lesson }
-import ./search { Method }
 import ./svg { Shape, frame }
-import ./viewer { source_of }
+import ./viewer { source_of, start_of }
 
 // What's painted, in order. A group paints nothing itself, and nor does the player.
 fn painted(shapes: [Shape]) -> List<Shape> {
@@ -14,35 +13,25 @@ fn painted(shapes: [Shape]) -> List<Shape> {
     .map(shape => Shape { ..shape, is_displayed: true, change: none })
 }
 
-data Whole { lesson: Lesson, shapes: List<Shape>, paused_tick: Int?, end: Int }
+data Whole { race: PlainRace, shapes: List<Shape> }
 
 fn Whole.new(lesson: Lesson) -> Whole {
-  runs = Method.all.map(method => model.run(lesson, method))
-  last_tick = runs.map(run => run.lists.size).max() else panic("there are three")
-  Whole {
-    lesson,
-    shapes: viewer.drawn(lesson),
-    paused_tick: model.first_disagreement(runs),
-    end: last_tick + 1,
-  }
+  Whole { race: PlainRace(lesson), shapes: viewer.drawn(lesson) }
 }
 
-// When a tick starts, in an animation that begins with `first`.
-fn Whole.start_of(self, tick: Int, first: Int) -> Int {
-  (tick - first) * 100
-    + if @paused_tick is some(paused) and first <= paused < tick { 1000 } else { 0 }
+fn Whole.at(self, tick: Int) -> List<Shape> {
+  painted(frame(@shapes, start_of(tick, @race.paused_tick)))
 }
-
-fn Whole.at(self, tick: Int) -> List<Shape> { painted(frame(@shapes, @start_of(tick, 1))) }
 
 fn Whole.expect_part(self, first: Int, last: Int) {
-  names = [first, last].map(tick => if tick == @end { "end" } else { "{tick}" })
-  source = source_of(@lesson, Pick.read(names.join("-")) else panic("that's a stretch"))
+  names = [first, last].map(tick => if tick == @race.end() { "end" } else { "{tick}" })
+  source = source_of(@race.lesson, Pick.read(names.join("-")) else panic("that's a stretch"))
   part = svg.shapes(source)
   var starts = Set<Int>()
   for tick in first..=last {
-    starts.add(@start_of(tick, first))
-    expect painted(frame(part, @start_of(tick, first))) == @at(tick)
+    start = start_of(tick, @race.paused_tick, first)
+    starts.add(start)
+    expect painted(frame(part, start)) == @at(tick)
   }
 
   // It stays on its last moment, which a viewer that can't animate shows.
@@ -67,9 +56,9 @@ fn Whole.expect_part(self, first: Int, last: Int) {
 test "a still or a stretch shows what the whole animation does" (seed: u32) {
   whole = Whole(random_lesson(seed))
   var rng = random.new(seed)
-  first = 1 + rng.below(whole.end)
+  first = 1 + rng.below(whole.race.end())
   whole.expect_part(first, first)
-  whole.expect_part(first, min(first + rng.below(9), whole.end))
+  whole.expect_part(first, min(first + rng.below(9), whole.race.end()))
 }
 
 test "every stretch of a short race is right" {
@@ -85,8 +74,8 @@ test "every stretch of a short race is right" {
     )
   )
 
-  for first in 1..=whole.end {
-    for last in first..=whole.end { whole.expect_part(first, last) }
+  for first in 1..=whole.race.end() {
+    for last in first..=whole.race.end() { whole.expect_part(first, last) }
   }
 }
 

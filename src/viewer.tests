@@ -24,12 +24,22 @@ pub data LaneView {
   cell: Int,  // The distance between the grid's lines.
 }
 
-// Each tick lasts 100 ms, and the pause 1,000 more.
+// The pace of the tests' pictures.
+const tick_ms = 100
+const pause_ms = 1000
+
+// When a tick is due, in milliseconds, in such a picture that begins with `first`.
+pub fn start_of(tick: Int, paused_tick: Int?, first: Int = 1) -> Int {
+  has_paused = paused_tick is some(paused) and first <= paused < tick
+  (tick - first) * tick_ms + if has_paused { pause_ms } else { 0 }
+}
+
 pub fn source_of(lesson: Lesson, pick: Pick = moments.whole_race) -> Text {
   var source = ""
   finished = race.run(maze.parse(lesson.text), lesson.bites)
   span = pick.in_race(finished.last_tick()) else panic("the race is shorter than that")
-  picture.draw(finished, span, 100ms, 1s, piece => source.add(piece.text()))
+  (tick, pause) = (Duration.from_ms(tick_ms), Duration.from_ms(pause_ms))
+  picture.draw(finished, span, tick, pause, piece => source.add(piece.text()))
   source
 }
 
