@@ -78,9 +78,7 @@ test "a ruler of digits is a row" with scenarios {
 
 // The results.
 
-fn without_times(all: [Shape]) -> List<Shape> {
-  all.filter(shape => shape.kind != "cornrace").map(shape => Shape { ..shape, change: none })
-}
+fn without_times(all: [Shape]) -> List<Shape> { all.map(shape => Shape { ..shape, change: none }) }
 
 // These are among the hard lessons, whose pictures the other tests read frame by frame.
 test "each example prints its summary, and saves that same race" with scenarios {
@@ -214,7 +212,9 @@ test "the player's stride is less than a tick, and it watches until the last mom
   (options, stride, end) =
     each(("", 266, 8800), ("--tick 3s --at 3-5", 2000, 6000), ("--tick 1ms", 66, 6007))
   with_tool(() => {
-    group = svg.only(svg.shapes(run_command("maze {options}").stdout), "cornrace")
+    player = svg.player(run_command("maze {options}").stdout)
+    expect svg.of_kind(player, "player").map(part => part.tag.cut(' ').0[..]) == ["style", "script"]
+    group = svg.only(player, "cornrace")
     expect (group.number("data-stride-ms"), group.number("data-end-ms")) == (stride, end)
   })
 }

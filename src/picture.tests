@@ -165,7 +165,7 @@ test "bites are the reason even if the square is nearer the goal too" {
 
 test "searches that never disagree never pause" {
   all = drawn(Lesson { text: "S.G", bites: 0 })
-  expect all.all(shape => shape.kind == "player" or not shape.text.contains("Paused"))
+  expect not all.any(shape => shape.text.contains("Paused"))
 }
 
 // A page has one set of ids, and a sprite is looked up in the first picture that has its id.

@@ -1,4 +1,4 @@
-// Reads an SVG back as a player would. It uses none of the code that draws one.
+// Reads an SVG back as a browser would. It uses none of the code that draws one.
 
 // An element, with its position in the whole picture.
 pub data Shape {
@@ -56,7 +56,7 @@ fn change_of(set: Shape) -> Change {
   Change { begin: times[0], end: times[1], is_displayed: set.attribute("to") != "none" }
 }
 
-pub fn shapes(source: Str) -> List<Shape> {
+fn elements(source: Str) -> List<Shape> {
   var closed = List<Shape>(), open: List<Shape> = [Shape {}]
   for piece in source.split('<') {
     (tag, some(text)) = piece.cut('>') else continue
@@ -77,6 +77,18 @@ pub fn shapes(source: Str) -> List<Shape> {
 
   expect open.size == 1
   closed
+}
+
+// An animation's player paints nothing. It's a style and a script, and a group around the race.
+fn is_of_the_player(shape: Shape) -> Bool { shape.kind is "player" | "cornrace" }
+
+pub fn player(source: Str) -> List<Shape> { elements(source).filter(is_of_the_player) }
+
+// All but the player.
+pub fn shapes(source: Str) -> List<Shape> {
+  var all = elements(source)
+  all.retain(shape => not is_of_the_player(shape))
+  all
 }
 
 // The ids that the sprites are called by.

@@ -6,10 +6,10 @@ import ./samples { Lesson, random_lesson }
 import ./svg { Shape, frame }
 import ./viewer { source_of, start_of }
 
-// What's painted, in order. A group paints nothing itself, and nor does the player.
+// What's painted, in order. A group paints nothing itself.
 fn painted(shapes: [Shape]) -> List<Shape> {
   shapes
-    .filter(shape => shape.kind is not "g" | "cornrace" | "player")
+    .filter(shape => shape.kind != "g")
     .map(shape => Shape { ..shape, is_displayed: true, change: none })
 }
 
