@@ -218,7 +218,7 @@ given for a cow's choice. These are only tested:
   against the same plain search (src/answer_key.tests).
 - **That a maze with no boardwalk gives the same output as before there were any,** in eight runs
   on three mazes. Keys and summaries have the same bytes, and pictures the same shapes at the same
-  times (test/unchanged.py).
+  times (test/digests.py).
 - **That a still or ten ticks of the key take no longer than the animation,** on one maze of 200 by
   200 squares with 3 bites (test/large_parts.py).
 - **The order of ties, the reasons at the pause, and the lists that are recorded at each tick,**

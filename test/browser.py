@@ -2,11 +2,9 @@
 """Plays a race in Chromium, and checks what's really displayed, every 50 ms of it."""
 import html, json, os, re, shutil, subprocess, sys
 import xml.etree.ElementTree as ElementTree
+from helpers.program import draw
 
-svg = subprocess.run(
-    [os.environ["PROGRAM"], "--bites", "1", "--tick", "100ms", "--pause", "1s"],
-    input="S9#G\n..#.\n", capture_output=True, text=True, check=True,
-).stdout
+svg = draw("S9#G\n..#.\n", "--bites 1 --tick 100ms --pause 1s")
 ElementTree.fromstring(svg)  # A browser shows nothing of an SVG file that isn't well-formed XML.
 
 if not shutil.which("chromium"):

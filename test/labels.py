@@ -4,6 +4,8 @@ others, with its rings and without them. They may change no pixel of a label, no
 one."""
 import html, json, os, re, shutil, subprocess, sys
 from urllib.parse import quote
+from helpers.mazes import FARM
+from helpers.program import draw
 
 if not shutil.which("chromium"):
     with open(os.environ["SKIP_FILE"], "w") as reason:
@@ -11,22 +13,15 @@ if not shutil.which("chromium"):
     sys.exit()
 
 RACES = [
-    ("...#....#...\n.#.#.##.#.#G\nS~~~~#..#.#.\n.#~~~#.~~.#.\n.#.#.#.~~##.\n...#...#....\n", 2),
-    ("S" + ".~#" * 10 + ".\n" + "2.." * 10 + "#G\n", 3),  # Tiny squares.
-    ("S#~#~#~#~#~#G\n9999999999999\n", 6),  # Arcs cross the titles, and reach a second row of maps.
-    ("S0#0#0#0G\n000###000\n", 3),  # A boardwalk's 0 is in the class of mud's costs.
+    (FARM, "--bites 2"),
+    ("S" + ".~#" * 10 + ".\n" + "2.." * 10 + "#G\n", "--bites 3"),  # Tiny squares.
+    ("S#~#~#~#~#~#G\n9999999999999\n", "--bites 6"),  # Arcs cross the titles, and reach a second row of maps.
+    ("S0#0#0#0G\n000###000\n", "--bites 3"),  # A boardwalk's 0 is in the class of mud's costs.
 ]
 
 # At these pauses, breadth-first's cow has the S above her and a waiting square to her right. The
 # taller the maze, the smaller its squares, and the further the ring reaches across them.
-PAUSES = [("S..\n" + "...\n" * rows + "..G\n", 0) for rows in (1, 6, 10)]
-
-
-def draw(maze, bites):
-    return subprocess.run(
-        [os.environ["PROGRAM"], "--bites", str(bites)],
-        input=maze, capture_output=True, text=True, check=True,
-    ).stdout
+PAUSES = ["S..\n" + "...\n" * rows + "..G\n" for rows in (1, 6, 10)]
 
 
 def last_frame(svg):
@@ -76,7 +71,7 @@ def image(svg, style):
     return f'<img hidden width="{width}" height="{height}" src="data:image/svg+xml,{source}">'
 
 
-FRAMES = [last_frame(draw(*race)) for race in RACES] + [paused_frame(draw(*race)) for race in PAUSES]
+FRAMES = [last_frame(draw(*race)) for race in RACES] + [paused_frame(draw(maze)) for maze in PAUSES]
 with open("page.html", "w") as page:
     for svg in FRAMES:
         page.write(f"<div>{image(svg, INKS)}{image(svg, INKS + BARE)}</div>")

@@ -1,7 +1,9 @@
 #!/usr/bin/env python3
 """Races through mazes far larger than a lesson needs, with and without boardwalks, and checks the
 results against a textbook search of every pair of square and bites."""
-import heapq, os, random, re, subprocess
+import heapq, re, subprocess
+from helpers.mazes import large_maze
+from helpers.program import run
 
 SIDE, BITES = 100, 3
 
@@ -24,14 +26,9 @@ def least(rows, prices):
 
 
 def check(symbols):
-    random.seed(1)
-    rows = [[random.choice(symbols) for _ in range(SIDE)] for _ in range(SIDE)]
-    rows[0][0], rows[-1][-1] = "S", "G"
-    summary = subprocess.run(
-        [os.environ["PROGRAM"], "--bites", str(BITES)],
-        input="\n".join(map("".join, rows)), text=True, check=True, timeout=60,
-        stdout=subprocess.DEVNULL, stderr=subprocess.PIPE,
-    ).stderr
+    maze = large_maze(SIDE, symbols)
+    rows = maze.split()
+    summary = run(maze, f"--bites {BITES}", stdout=subprocess.DEVNULL, timeout=60).stderr.decode()
     breadth_first, dijkstra, a_star = (
         [int(number) for number in found]
         for found in re.findall(r"cost (\d+), (\d+) steps, (\d+) bites?", summary)

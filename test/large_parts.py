@@ -1,36 +1,32 @@
 #!/usr/bin/env python3
 """On 200 by 200 squares with 3 bites, a still and ten ticks of the key take no longer than the
 whole animation. Each of the key's long lists follows from the one before, and matches the still."""
-import os, random, re, subprocess
+import os, re
+from helpers.mazes import large_maze
+from helpers.program import run
 
-random.seed(1)
-rows = [[random.choice("......###~~9") for _ in range(200)] for _ in range(200)]
-rows[0][0], rows[-1][-1] = "S", "G"
-MAZE = "\n".join(map("".join, rows))
+MAZE = large_maze(200, "......###~~9")
 
 
-def seconds(*options):
+def seconds(options=""):
     """Runs the command, with its output going to the file out, or nowhere if it's the animation."""
     with open("out" if options else os.devnull, "w") as out:
         before = os.times()
-        subprocess.run(
-            [os.environ["PROGRAM"], "--bites", "3", *options],
-            input=MAZE, text=True, check=True, timeout=120, stdout=out, stderr=subprocess.DEVNULL,
-        )
+        run(MAZE, f"--bites 3 {options}", stdout=out)
         after = os.times()
     return after.children_user + after.children_system - before.children_user - before.children_system
 
 
-def quick_output(*options):
+def quick_output(options):
     """The machine may be busy for a while, so this has three tries."""
-    assert any(seconds() >= seconds(*options) for _ in range(3)), f"{options} is too slow"
+    assert any(seconds() >= seconds(options) for _ in range(3)), f"{options} is too slow"
     with open("out") as out:
         return out.read()
 
 
 # This is late in the race, where running the searches a second time would be too slow.
-key = quick_output("--trace", "--at", "130000-130009")
-still = quick_output("--at", "130000")
+key = quick_output("--trace --at 130000-130009")
+still = quick_output("--at 130000")
 
 counts = []
 for title in "Breadth-first", "Dijkstra", "A*":

@@ -4,7 +4,7 @@ moment. Without scripts, that holds until the end of its text has arrived. A vie
 animate it paints the last moment."""
 import random, re, threading, time
 from http.server import BaseHTTPRequestHandler, ThreadingHTTPServer
-from chromium import Browser, Race, saved
+from helpers.chromium import Browser, Race, saved
 
 MAZE = "S9G\n...\n"  # It takes 5 ticks, and pauses at the second.
 

@@ -3,10 +3,11 @@
 is never harmed, and they go anywhere else."""
 import os, pty, subprocess, sys, tempfile
 from pathlib import Path
+from helpers import program
 
 MAZE = b"S9G\n.#.\n...\n"
-PICTURE = subprocess.run([os.environ["PROGRAM"]], input=MAZE, capture_output=True, check=True).stdout
-KEY = subprocess.run([os.environ["PROGRAM"], "--trace"], input=MAZE, capture_output=True, check=True).stdout
+PICTURE = program.run(MAZE.decode()).stdout
+KEY = program.run(MAZE.decode(), "--trace").stdout
 
 # Each has what the file called maze holds, and a command that reads it.
 WAYS_IN = [
@@ -67,7 +68,7 @@ def check(command, maze, exit_code, before=None, after=None):
             out.write_bytes(before)
 
         run = subprocess.run(
-            ["sh", "-c", 'cornrace() { "$PROGRAM" "$@"; }; ' + command],
+            program.in_shell(command),
             cwd=folder, stdin=subprocess.DEVNULL, capture_output=True, text=True, timeout=30,
         )
         mazes["hard_link"] = maze
@@ -79,13 +80,11 @@ def check(command, maze, exit_code, before=None, after=None):
             problems.append(f"{command}: out has the wrong contents")
 
 
-def check_terminal(arguments):
+def check_terminal(command):
     """A maze that's typed is in no file, so its picture can go to the same terminal."""
     keyboard, terminal = pty.openpty()
     os.write(keyboard, MAZE + b"\x04")
-    run = subprocess.Popen(
-        [os.environ["PROGRAM"], *arguments], stdin=terminal, stdout=terminal, stderr=terminal
-    )
+    run = subprocess.Popen(program.in_shell(command), stdin=terminal, stdout=terminal, stderr=terminal)
     os.close(terminal)
     screen = b""
     try:
@@ -94,7 +93,7 @@ def check_terminal(arguments):
     except OSError:  # That's how Linux says that the program has closed the terminal.
         pass
     if run.wait() != 0 or PICTURE not in screen.replace(b"\r\n", b"\n"):
-        problems.append(f"{arguments} on a terminal: {screen[-100:]}")
+        problems.append(f"{command} on a terminal: {screen[-100:]}")
 
 
 for maze, way_in in WAYS_IN:
@@ -111,8 +110,8 @@ check("cornrace maze --trace | cat maze - > out", MAZE, 0, None, MAZE + KEY)
 # A link to standard output is written to without a warning.
 check('ln -s /dev/stdout screen; cornrace maze -o screen > out 2> err; test "$(wc -l < err)" = 4', MAZE, 0, None, PICTURE)
 
-for way_in in [], ["/dev/stdin"]:
-    for way_out in [], ["-o", "/dev/stdout"]:
-        check_terminal(way_in + way_out)
+for way_in in "cornrace", "cornrace /dev/stdin":
+    for way_out in "", "-o /dev/stdout":
+        check_terminal(f"{way_in} {way_out}")
 
 sys.exit("\n".join(problems) or None)

@@ -1,7 +1,8 @@
 #!/usr/bin/env python3
 """A picture whose text is pasted into a web page looks and plays the same, pixel for pixel, whatever
 other pictures come before or after it."""
-from chromium import Browser, Race, draw, saved
+from helpers.chromium import Browser, Race, saved
+from helpers.program import draw
 
 
 def pasted(picture, before="", after=""):

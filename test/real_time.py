@@ -1,6 +1,6 @@
 #!/usr/bin/env python3
 """Lets races play in Chromium, and compares the frames that it paints with stills, pixel for pixel."""
-from chromium import Browser, Race, saved
+from helpers.chromium import Browser, Race, saved
 
 # The size that README.md recommends, and the largest that it promises to play.
 CLASSROOM = """

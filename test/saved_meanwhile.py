@@ -1,17 +1,17 @@
 #!/usr/bin/env python3
 """A maze that's saved under the output's name, while a large race is run or written, is left alone."""
-import os, random, subprocess, tempfile, time
+import os, subprocess, tempfile, time
 from pathlib import Path
+from helpers.mazes import large_maze
+from helpers.program import in_shell
 
-random.seed(1)
-squares = "S" + "".join(random.choices("..#~0", k=39998)) + "G"
-Path("big").write_text("\n".join(squares[at:at + 200] for at in range(0, 40000, 200)))
+Path("big").write_text(large_maze(200, "..#~0"))
 
 
 def check(options, culprit, is_due):
     folder = Path(tempfile.mkdtemp(dir="."))
     run = subprocess.Popen(
-        ["sh", "-c", f'exec "$PROGRAM" ../big {options}'], cwd=folder, stderr=subprocess.PIPE, text=True
+        in_shell(f"cornrace ../big {options}"), cwd=folder, stderr=subprocess.PIPE, text=True
     )
     start = time.time()
     while not is_due(folder, time.time() - start):

@@ -2,7 +2,8 @@
 """However long a browser is held up, and whenever, it goes on to show each moment of a race in
 order, and the whole pause. This plays random races and stretches to their ends, with random stalls."""
 import random, re
-from chromium import Browser, Race, draw, saved
+from helpers.chromium import Browser, Race, saved
+from helpers.program import draw
 
 STALLS = """addEventListener("load", () => {
   for (const [at, ms] of %s) {

@@ -1,17 +1,11 @@
 """Has Chromium open pictures, and records the frames that it really paints."""
 import json, os, select, shutil, subprocess, sys, tempfile, time
 from pathlib import Path
+from helpers.program import draw
 
 if not shutil.which("chromium"):
     Path(os.environ["SKIP_FILE"]).write_text("Chromium isn't installed")
     sys.exit()
-
-
-def draw(maze, options=""):
-    return subprocess.run(
-        [os.environ["PROGRAM"], *options.split()],
-        input=maze, capture_output=True, text=True, check=True,
-    ).stdout
 
 
 def saved(text, suffix=".svg"):

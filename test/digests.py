@@ -1,10 +1,15 @@
 #!/usr/bin/env python3
-"""A maze with no boardwalk gives the same answer key and summary, byte for byte, as it did before
-there were boardwalks, and a picture with the same shapes at the same times."""
-import hashlib, os, re, subprocess, sys
-import xml.etree.ElementTree as ElementTree
+"""Guards the output against a change that nobody meant, even in what no other test reads, such as
+the sprites' art and the styles. For eight runs on mazes with no boardwalk, a digest covers each byte
+of the summary and of an answer key. Of a picture it covers the shapes and their times, but not the
+player or the ends of the sprites' ids.
 
-FARM = "...#....#...\n.#.#.##.#.#G\nS~~~~#..#.#.\n.#~~~#.~~.#.\n.#.#.#.~~##.\n...#...#....\n"
+If you meant to change the output, look at it, and then copy in the digests that this prints."""
+import hashlib, re, sys
+import xml.etree.ElementTree as ElementTree
+from helpers import program
+from helpers.mazes import FARM
+
 RACES = [
     (FARM, "--bites 2", "0aaa682e2048575a"),
     (FARM, "--bites 2 --at 2", "7b7c0974fea228e5"),
@@ -31,9 +36,7 @@ def shapes(element, around=()):
 
 problems = []
 for maze, options, expected in RACES:
-    run = subprocess.run(
-        [os.environ["PROGRAM"], *options.split()], input=maze.encode(), capture_output=True, check=True
-    )
+    run = program.run(maze, options)
     output = run.stdout
     if "--trace" not in options:
         without_id_suffixes = re.sub(rb"-\d{9,}", b"", output)
