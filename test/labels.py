@@ -2,20 +2,16 @@
 """Has Chromium paint the end of some races, with the routes and without them, and the pause of some
 others, with its rings and without them. They may change no pixel of a label, nor any that touches
 one."""
-import html, json, os, re, shutil, subprocess, sys
+import re
 from urllib.parse import quote
+from helpers.chromium import Browser, saved
 from helpers.mazes import FARM
 from helpers.program import draw
-
-if not shutil.which("chromium"):
-    with open(os.environ["SKIP_FILE"], "w") as reason:
-        reason.write("Chromium isn't installed")
-    sys.exit()
 
 RACES = [
     (FARM, "--bites 2"),
     ("S" + ".~#" * 10 + ".\n" + "2.." * 10 + "#G\n", "--bites 3"),  # Tiny squares.
-    ("S#~#~#~#~#~#G\n9999999999999\n", "--bites 6"),  # Arcs cross the titles, and reach a second row of maps.
+    ("S#~#~#~#~#~#G\n9999999999999\n", "--bites 6"),  # Arcs cross titles, and reach a second row of maps.
     ("S0#0#0#0G\n000###000\n", "--bites 3"),  # A boardwalk's 0 is in the class of mud's costs.
 ]
 
@@ -43,15 +39,14 @@ KINDS = ["start", "layer", "axis", "mud", "rank", "goal_rank"]
 INKS = "".join(f".{kind} {{ fill: rgb(0, 255, {i}) !important }}" for i, kind in enumerate(KINDS))
 BARE = ".route, .hop, .halo, circle[fill=none] { display: none }"
 
-PAINTER = """<pre id="result"></pre><script>
-function paint(image) {
-  const canvas = new OffscreenCanvas(image.width, image.height).getContext("2d");
-  canvas.drawImage(image, 0, 0, image.width, image.height);
-  return new Uint32Array(canvas.getImageData(0, 0, image.width, image.height).data.buffer);
-}
-onload = () => result.textContent = JSON.stringify([...document.querySelectorAll("div")].map(race => {
+COUNT_PIXELS = """kinds => [...document.querySelectorAll("div")].map(race => {
+  function paint(image) {
+    const canvas = new OffscreenCanvas(image.width, image.height).getContext("2d");
+    canvas.drawImage(image, 0, 0, image.width, image.height);
+    return new Uint32Array(canvas.getImageData(0, 0, image.width, image.height).data.buffer);
+  }
   const [full, bare] = [...race.children].map(paint), width = race.firstChild.width;
-  return Object.fromEntries(KINDS.map((kind, i) => {
+  return Object.fromEntries(kinds.map((kind, i) => {
     const ink = 0xff00ff00 + (i << 16);
     let inked = 0, spoiled = 0;
     for (let at = 0; at < bare.length; at++) {
@@ -61,8 +56,7 @@ onload = () => result.textContent = JSON.stringify([...document.querySelectorAll
     }
     return [kind, {inked, spoiled}];
   }));
-}));
-</script>"""
+})"""
 
 
 def image(svg, style):
@@ -72,18 +66,12 @@ def image(svg, style):
 
 
 FRAMES = [last_frame(draw(*race)) for race in RACES] + [paused_frame(draw(maze)) for maze in PAUSES]
-with open("page.html", "w") as page:
-    for svg in FRAMES:
-        page.write(f"<div>{image(svg, INKS)}{image(svg, INKS + BARE)}</div>")
-    page.write(PAINTER.replace("KINDS", json.dumps(KINDS)))
+page = "".join(f"<div>{image(svg, INKS)}{image(svg, INKS + BARE)}</div>" for svg in FRAMES)
+with Browser() as browser:
+    browser.open(saved(page, ".html"))
+    results = browser.evaluate(COUNT_PIXELS, KINDS)
 
-dom = subprocess.run(
-    ["chromium", "--headless", "--no-sandbox", "--user-data-dir=profile",
-     "--dump-dom", "file://" + os.path.abspath("page.html")],
-    capture_output=True, text=True, check=True, timeout=120,
-).stdout
-results = json.loads(html.unescape(re.search(r'<pre id="result">(.*?)</pre>', dom).group(1)))
-
+assert len(results) == len(FRAMES), results
 assert all(label["inked"] > 0 for label in results[0].values()), f"no label was found: {results}"
 assert results[3]["mud"]["inked"] > 0, results[3]
 for pause in results[len(RACES):]:

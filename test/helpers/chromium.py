@@ -1,11 +1,7 @@
-"""Has Chromium open pictures, and records the frames that it really paints."""
+"""Has Chromium open pictures, run JavaScript on them, and record the frames that it really paints."""
 import json, os, select, shutil, subprocess, sys, tempfile, time
 from pathlib import Path
 from helpers.program import draw
-
-if not shutil.which("chromium"):
-    Path(os.environ["SKIP_FILE"]).write_text("Chromium isn't installed")
-    sys.exit()
 
 
 def saved(text, suffix=".svg"):
@@ -16,9 +12,13 @@ def saved(text, suffix=".svg"):
 
 
 class Browser:
-    """Speaks the DevTools protocol through a pair of pipes. Chromium quits when they close."""
+    """Speaks the DevTools protocol through a pair of pipes. Chromium quits when they close.
+    If it isn't installed, the rest of the script is skipped."""
 
     def __enter__(self):
+        if not shutil.which("chromium"):
+            Path(os.environ["SKIP_FILE"]).write_text("Chromium isn't installed")
+            sys.exit()
         self.process = subprocess.Popen(
             ["sh", "-c", 'exec chromium "$@" 3<&0 4>&1 < /dev/null > /dev/null', "sh", "--headless",
              "--no-sandbox", "--remote-debugging-pipe", "--window-size=900,800",
@@ -74,6 +74,14 @@ class Browser:
         self.call("Page.navigate", url=address)
         self.is_loaded = False
         assert self.wait_for(lambda _: self.is_loaded) is not None, "it never loaded"
+
+    def evaluate(self, function, *arguments):
+        """Calls a JavaScript function in the open page, and returns its result."""
+        answer = self.call(
+            "Runtime.evaluate", expression=f"({function})(...{json.dumps(arguments)})", returnByValue=True
+        )
+        assert "exceptionDetails" not in answer, answer
+        return answer["result"]["value"]
 
     def screenshot(self):
         """It's encoded as the recorded frames are, so that the same pixels give the same text."""

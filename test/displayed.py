@@ -1,19 +1,13 @@
 #!/usr/bin/env python3
-"""Plays a race in Chromium, and checks what's really displayed, every 50 ms of it."""
-import html, json, os, re, shutil, subprocess, sys
+"""Sets a race's clock by hand in Chromium, and checks what's really displayed, every 50 ms of it."""
 import xml.etree.ElementTree as ElementTree
+from helpers.chromium import Browser, saved
 from helpers.program import draw
 
 svg = draw("S9#G\n..#.\n", "--bites 1 --tick 100ms --pause 1s")
 ElementTree.fromstring(svg)  # A browser shows nothing of an SVG file that isn't well-formed XML.
 
-if not shutil.which("chromium"):
-    with open(os.environ["SKIP_FILE"], "w") as reason:
-        reason.write("Chromium isn't installed")
-    sys.exit()
-
-PLAYER = """<pre id="frames"></pre><script>
-onload = () => setTimeout(() => {
+READ_FRAMES = """() => {
   const svg = document.querySelector("svg"), frames = [];
   const isShown = e => !e || (getComputedStyle(e).display != "none" && isShown(e.parentElement));
   const shown = selector => [...svg.querySelectorAll(selector)].filter(isShown);
@@ -27,18 +21,11 @@ onload = () => setTimeout(() => {
         shown(`#${id} .taken tspan:first-child, #${id} .outcome`).map(e => e.textContent)),
     });
   }
-  document.getElementById("frames").textContent = JSON.stringify(frames);
-});
-</script>"""
-with open("page.html", "w") as page:
-    page.write(svg + PLAYER)
-
-dom = subprocess.run(
-    ["chromium", "--headless", "--no-sandbox", "--user-data-dir=profile",
-     "--virtual-time-budget=5000", "--dump-dom", "file://" + os.path.abspath("page.html")],
-    capture_output=True, text=True, check=True, timeout=120,
-).stdout
-frames = json.loads(html.unescape(re.search(r'<pre id="frames">(.*?)</pre>', dom).group(1)))
+  return frames;
+}"""
+with Browser() as browser:
+    browser.open(saved(svg, ".html"))
+    frames = browser.evaluate(READ_FRAMES)
 
 # These were worked out by hand.
 LANES = [
