@@ -1,5 +1,5 @@
-// A slow, plain search, written from NOTES.md. It works on the maze's text, and shares only types
-// with the real one.
+// A slow, plain search, written from README.md and NOTES.md. It works on the maze's text, and
+// shares only types with the real one.
 import ./maze { Square }
 import ./samples { Lesson, cost_of }
 import ./search { Method, Place }
