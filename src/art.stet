@@ -11,7 +11,7 @@ pub fn drawings(maze: Maze) -> Map<Sprite, Html> {
   var all = Map<Sprite, Html>()
   for amount in 2..=9 {
     all[sprites.mud(amount)] = mud(amount)
-    all[sprites.cost(amount)] = cost(amount)
+    all[sprites.mud_cost(amount)] = cost(amount)
   }
 
   if maze.has_boardwalk() {

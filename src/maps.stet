@@ -15,21 +15,23 @@ pub fn Maps.sprite(self, it: Sprite, place: Place) -> Html {
 
 // Defines the maze once, as sprites that every layer of every lane uses: its ground, the costs of
 // its mud and boardwalks, and the labels of its columns and rows.
-pub fn Maps.define_maze(self) -> Html {
+pub fn Maps.define_maze(self) -> List<Html> {
   cell = @layout.cell
   (width, height) = (@maze.width() * cell, @maze.height() * cell)
-  var parts = List<Html>(), costs = List<Html>(), axes = List<Html>(), grid = ""
+  var field = List<Html>(), costs = List<Html>(), axes = List<Html>(), grid = ""
+  field.push("<rect width=\"{width}\" height=\"{height}\" fill=\"#f8efd4\"/>")
   for row in 0..@maze.height() {
     for column in 0..@maze.width() {
       ground = @maze.ground(Square { row, column }) else panic("a maze is a rectangle")
       at = Point { x: column * cell, y: row * cell }
-      if sprites.of_ground(ground) is some(it) { parts.push(@sheet.place(it, at)) }
+      if sprites.of_ground(ground) is some(it) { field.push(@sheet.place(it, at)) }
       if sprites.of_cost(ground) is some(it) { costs.push(@sheet.place(it, at)) }
     }
   }
 
   for row in 0..=@maze.height() { grid.add("M0 {row * cell}h{width}") }
   for column in 0..=@maze.width() { grid.add("M{column * cell} 0v{height}") }
+  field.push("<path d=\"{grid}\" stroke=\"#33302a\" opacity=\"0.12\"/>")
 
   // Small squares have room for only every other label.
   stride = if cell < 16 { 2 } else { 1 }
@@ -43,15 +45,7 @@ pub fn Maps.define_maze(self) -> Html {
     axes.push("<text x='-4' y='{y}' class='axis' text-anchor='end'>{row + 1}</text>")
   }
 
-  field: Html = """
-    <rect width="{width}" height="{height}" fill="#f8efd4"/>{parts}<path d="{grid}" stroke="#33302a" opacity="0.12"/>
-    """
-  groups = [
-    @sheet.define(:field, field),
-    @sheet.define(:costs, "{costs}"),
-    @sheet.define(:axes, "{axes}"),
-  ]
-  "{groups}"
+  [@sheet.define(:field, field), @sheet.define(:costs, costs), @sheet.define(:axes, axes)]
 }
 
 pub fn Maps.in_each_layer(self, it: Sprite) -> Html {

@@ -39,12 +39,12 @@ pub type Sprite =
   | cow
 
 pub fn mud(amount: MudCost) -> Sprite {
-  Sprite.from_name("mud{amount}") else panic("each depth of mud has a sprite")
+  [Sprite.mud2, :mud3, :mud4, :mud5, :mud6, :mud7, :mud8, :mud9][amount - 2]
 }
 
 // A cost is apart from the ground under it, so that lines can pass between them.
-pub fn cost(amount: Int) -> Sprite {
-  Sprite.from_name("cost{amount}") else panic("mud and boardwalks have a sprite for each cost")
+pub fn mud_cost(amount: MudCost) -> Sprite {
+  [Sprite.cost2, :cost3, :cost4, :cost5, :cost6, :cost7, :cost8, :cost9][amount - 2]
 }
 
 // A path has no sprite.
@@ -56,8 +56,10 @@ pub table of_ground(ground: Ground) -> Sprite? {
 }
 
 // Only mud and boardwalks show what they cost.
-pub fn of_cost(ground: Ground) -> Sprite? {
-  if ground is :path | :corn { none } else { cost(ground.cost()) }
+pub table of_cost(ground: Ground) -> Sprite? {
+  :path or :corn => none
+  :boardwalk     => :cost0
+  :mud(amount)   => mud_cost(amount)
 }
 
 // The sprites of one picture. Nothing else knows how their ids are spelled.
@@ -89,8 +91,8 @@ pub fn Sheet.define_squares(self) -> Html {
 }
 
 // Defines a sprite that's drawn at its full size.
-pub fn Sheet.define(self, sprite: Sprite, drawing: Html) -> Html {
-  "<g id=\"{@id(sprite)}\">{drawing}</g>\n"
+pub fn Sheet.define(self, sprite: Sprite, parts: [Html]) -> Html {
+  "<g id=\"{@id(sprite)}\">{parts}</g>\n"
 }
 
 fn Sheet.id(self, sprite: Sprite) -> Text { "{sprite}-{@id_suffix}" }
