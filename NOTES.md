@@ -28,7 +28,8 @@ None.
    instants that can't be covered.
 10. An animation that's opened by itself shows nothing of a later moment before its first. Played in
     real time, it shows each tick in order, and the whole pause. README.md gives the limits.
-11. A picture shows its own maze and race, whatever other pictures share its page.
+11. A picture shows its own maze and race, and plays as it does by itself, whatever other pictures
+    share its page.
 
 ## Other rules
 The searches:
@@ -37,6 +38,7 @@ The searches:
   the square that joined first. Their lists show this order.
 - A square joins a layer's list whenever rule 5 lets it, and replaces any longer way to it that's
   waiting in that layer. It stays even if a way that's as short, with fewer bites, turns up later.
+- A boardwalk costs nothing, but is still one step and one tick.
 - A corn square belongs to the layer that counts its bite.
 - A search finishes when it takes the goal, in any layer, or when its list runs out. Its route and
   result appear a tick later.

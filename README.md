@@ -106,9 +106,10 @@ The moment `end` gives each search's route, or says `unreachable`.
   or an answer key of 17 MB. At 200 by 200, the whole key is 15 GB, so pick a stretch of it.
 - Many bites on a huge maze take minutes, with nothing printed meanwhile, and can use up the memory.
 
-**Playing.** Opened by itself, an animation is blank until it has loaded, and then shows every tick
-and the whole pause. A small script in it holds the race back whenever the browser falls behind or
-the tab is out of sight. Some upload sites strip or refuse scripts. A still has none.
+**Playing.** Opened by itself, an animation is blank until it has loaded, which takes longer the
+larger it is. It then starts without a click, and shows every tick and the whole pause. A small
+script in it holds the race back whenever the browser falls behind or the tab is out of sight. Some
+upload sites strip or refuse scripts. A still has none.
 - With a `--tick` under 100ms, ticks can be skipped.
 - As an `<img>`, or where scripts are blocked, the race plays but nothing holds it back. A large one
   can then lose its first ticks and most of its pause, so open it by itself or show a short stretch.
